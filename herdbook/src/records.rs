@@ -1,0 +1,126 @@
+//! Loads the pedigrees in a records folder. Each row is checked by itself, but nothing here checks
+//! that the rows make sense together.
+
+use crate::csv;
+use std::fs;
+use std::path::Path;
+
+pub enum Sex {
+    Female,
+    Male,
+}
+
+pub struct Animal {
+    pub id: String,
+    pub name: String,
+    pub sex: Sex,
+    pub sire: Option<String>,
+    pub dam: Option<String>,
+    pub is_available: bool,
+    /// The file and line, as in "herd.csv:12".
+    pub source: String,
+}
+
+/// Reads the CSV files that are directly in `folder` and aren't hidden, in order of their names.
+pub fn load(folder: &Path) -> Result<Vec<Animal>, String> {
+    let unreadable = |error| format!("{}: {error}", folder.display());
+    let mut names = Vec::new();
+    for entry in fs::read_dir(folder).map_err(unreadable)? {
+        let name = entry.map_err(unreadable)?.file_name();
+        let lower = name.to_string_lossy().to_lowercase();
+        if lower.ends_with(".csv") && !lower.starts_with('.') {
+            names.push(name);
+        }
+    }
+    if names.is_empty() {
+        return Err("the folder has no .csv files".to_string());
+    }
+    names.sort();
+
+    let mut animals = Vec::new();
+    for name in names {
+        let file = name.to_string_lossy();
+        let text = read_text(&folder.join(&name)).map_err(|error| format!("{file}: {error}"))?;
+        animals.extend(parse(&file, &text)?);
+    }
+    Ok(animals)
+}
+
+fn read_text(path: &Path) -> Result<String, Box<dyn std::error::Error>> {
+    // Opening a named pipe would wait forever.
+    if !fs::metadata(path)?.is_file() {
+        return Err("it isn't a file".into());
+    }
+    Ok(String::from_utf8(fs::read(path)?).map_err(|_| "it isn't UTF-8 text")?)
+}
+
+fn parse(file: &str, text: &str) -> Result<Vec<Animal>, String> {
+    let rows = csv::rows(text).map_err(|line| format!("{file}:{line}: a quote isn't closed"))?;
+    let (header, rows) = rows.split_first().ok_or(format!("{file}: it has no header row"))?;
+    let columns = Columns::find(&header.cells)
+        .map_err(|problem| format!("{file}:{}: {problem}", header.line))?;
+    rows.iter()
+        .map(|row| {
+            let source = format!("{file}:{}", row.line);
+            columns.animal(&row.cells, &source).map_err(|problem| format!("{source}: {problem}"))
+        })
+        .collect()
+}
+
+/// Where each column is in one file.
+struct Columns {
+    count: usize,
+    id: usize,
+    sex: usize,
+    sire: usize,
+    dam: usize,
+    name: Option<usize>,
+    available: Option<usize>,
+}
+
+impl Columns {
+    fn find(header: &[String]) -> Result<Columns, String> {
+        let optional = |title: &str| {
+            let mut found = (0..header.len()).filter(|&at| header[at].eq_ignore_ascii_case(title));
+            match (found.next(), found.next()) {
+                (first, None) => Ok(first),
+                _ => Err(format!("there are two {title} columns")),
+            }
+        };
+        let required = |title| optional(title)?.ok_or(format!("there's no {title} column"));
+        Ok(Columns {
+            count: header.len(),
+            id: required("id")?,
+            sex: required("sex")?,
+            sire: required("sire")?,
+            dam: required("dam")?,
+            name: optional("name")?,
+            available: optional("available")?,
+        })
+    }
+
+    fn animal(&self, cells: &[String], source: &str) -> Result<Animal, String> {
+        if cells.len() != self.count {
+            return Err(format!("expected {} cells, but found {}", self.count, cells.len()));
+        }
+        let filled = |at: usize| Some(cells[at].clone()).filter(|cell| !cell.is_empty());
+        let available = self.available.map_or("", |at| &cells[at]);
+        Ok(Animal {
+            id: filled(self.id).ok_or("the id is blank")?,
+            name: self.name.and_then(filled).unwrap_or_default(),
+            sex: match cells[self.sex].to_lowercase().as_str() {
+                "f" | "female" => Sex::Female,
+                "m" | "male" => Sex::Male,
+                _ => return Err(format!("sex must be F or M, not '{}'", cells[self.sex])),
+            },
+            sire: filled(self.sire),
+            dam: filled(self.dam),
+            is_available: match available.to_lowercase().as_str() {
+                "" | "yes" => true,
+                "no" => false,
+                _ => return Err(format!("available must be yes, no or blank, not '{available}'")),
+            },
+            source: source.to_string(),
+        })
+    }
+}

@@ -1,0 +1,25 @@
+//! The glue between old_module.stet and the herdbook crate. It only converts values.
+
+mod stet;
+use std::error::Error;
+use std::path::Path;
+use stet::{Record, Sex};
+
+pub fn load(folder: &str) -> Result<Vec<Record>, Box<dyn Error>> {
+    Ok(herdbook::load(Path::new(folder))?.into_iter().map(to_record).collect())
+}
+
+fn to_record(animal: herdbook::Animal) -> Record {
+    Record {
+        id: animal.id,
+        name: animal.name,
+        sex: match animal.sex {
+            herdbook::Sex::Female => Sex::Female,
+            herdbook::Sex::Male => Sex::Male,
+        },
+        sire: animal.sire,
+        dam: animal.dam,
+        is_available: animal.is_available,
+        source: animal.source,
+    }
+}

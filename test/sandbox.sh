@@ -1,0 +1,15 @@
+#!/bin/sh
+# The Rust loader can read the records folder, and nothing beside it.
+set -eu
+
+mkdir records private
+printf 'id,sex,sire,dam\na,F,,\n' > records/herd.csv
+printf 'id,sex,sire,dam\nb,M,,\n' > private/secret.csv
+"$PROGRAM" --records records check
+
+# The loader follows links, so only the sandbox stops this one.
+ln -s ../private/secret.csv records/link.csv
+code=0
+"$PROGRAM" --records records check 2> err || code=$?
+test "$code" = 1
+grep 'link.csv: Permission denied' err

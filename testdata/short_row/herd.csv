@@ -1,0 +1,3 @@
+id,sex,sire,dam
+a,F,,
+b,F,a
