@@ -2,6 +2,7 @@
 // returns is trusted to make sense as a pedigree.
 import glue
 import grants
+import tasks
 
 pub type Sex = female | male
 
@@ -16,10 +17,21 @@ pub data Record {
   source: Text = "",  // the file and line, for messages
 }
 
+// A real or planned mating, by the parents' ids.
+pub data Mating { sire: Text, dam: Text }
+
 pub port OldModule {
   // Reads every CSV file in the folder.
   load(folder: grants.Readable) readonly within forever
     -> ok(List<Record>) | failed(glue.LibraryError)
+
+  // Passes `answer` the inbreeding coefficient of each mating's cria in turn. The records have to
+  // have passed the pedigree check, since the recursion would follow a loop forever.
+  inbreeding(
+    records: [Record],
+    matings: [Mating],
+    answer: fn(F64) fails glue.Stopped,
+  ) readonly within forever
 }
 
 pub data LoadError { message: Text }
@@ -30,4 +42,19 @@ pub fn load(folder: grants.Readable) -> List<Record> {
     :failed(error) => fail LoadError { message: error.message }
     :timed_out | :canceled | :malformed => fail LoadError { message: "the loader gave no answer" }
   }
+}
+
+// Returns the coefficients of as many of the first matings as the old module manages in the time.
+// It can't be interrupted, so package.stet gives each call a process, which is killed at the limit.
+pub fn inbreeding(records: [Record], matings: [Mating], time_limit: Duration) -> List<F64> {
+  var answers = List<F64>()
+  outcome = tasks.within(time_limit, () => {
+    OldModule.inbreeding(records, matings, coefficient => answers.push(coefficient))
+  })
+
+  if outcome is :whole(_) and answers.size != matings.size {
+    panic("the old module answers each mating once, unless it's stopped")
+  }
+
+  answers
 }

@@ -1,3 +1,5 @@
+import ./herds
+
 test "every file in the folder is loaded" {
   records = load(grants.readable("testdata/farm"))
   expect records.size == 40
@@ -37,4 +39,20 @@ test "a malformed file is refused, with the line" {
     == "herd.csv:3: expected 4 cells, but found 3"
   expect refusal(grants.readable("testdata/bad_available"))
     == "herd.csv:2: available must be yes, no or blank, not 'sold'"
+}
+
+test "the old module gives the textbook figures for relatives" {
+  // Luna with an outsider, her aunt's son, her half-brother, her brother and her father.
+  matings = ["R15", "H20", "H19", "H17", "H13"].map(sire => Mating { sire, dam: "H16" })
+  expect inbreeding(load(grants.readable("testdata/farm")), matings, 1m)
+    == [0.0, 0.0625, 0.125, 0.25, 0.25]
+}
+
+fn sibling_mating(generation: Int) -> Mating {
+  Mating { sire: "m{generation}", dam: "f{generation}" }
+}
+
+test "the old module gives Wright's series for repeated brother-sister mating" {
+  expect inbreeding(herds.sibling_line(5), [0, 1, 2, 3, 4, 5].map(sibling_mating), 1m)
+    == [0.0, 0.25, 0.375, 0.5, 0.59375, 0.671875]
 }
