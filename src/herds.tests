@@ -1,4 +1,5 @@
 // Made-up herds for the other modules' tests.
+import random
 import ./old_module { Record }
 
 pub fn male(id: Str, take sire: Text? = none, take dam: Text? = none) -> Record {
@@ -18,4 +19,44 @@ pub fn sibling_line(generations: Int) -> List<Record> {
   }
 
   records
+}
+
+pub type HerdSize = Int where 2 <= it <= 32
+
+// Each parent is any earlier animal of the right sex, so generations overlap, or now and then is
+// unknown. Neither the ids nor the order of the records follow the animals' ages.
+pub fn random_herd(seed: u64, size: HerdSize) -> List<Record> {
+  var rng = random.new(seed), ids = List.filled_by(size, n => "a{n}")
+  rng.shuffle(edit ids)
+  var records = List<Record>(), males = List<Text>(), females = List<Text>()
+  for at, id in ids {
+    sire = random_parent(edit rng, males)
+    dam = random_parent(edit rng, females)
+    is_available = rng.below(5) > 0
+    if at % 2 == 0 {
+      records.push(Record { ..male(id, sire, dam), is_available })
+      males.push(id)
+    } else {
+      records.push(female(id, sire, dam))
+      females.push(id)
+    }
+  }
+
+  rng.shuffle(edit records)
+  records
+}
+
+// Recent animals are likelier, which makes for deep pedigrees.
+fn random_parent(edit rng: random.Rng, ids: [Text]) -> Text? {
+  if ids.size < 2 or rng.below(12) == 0 { return none }
+  ids[max(rng.below(ids.size), rng.below(ids.size))]
+}
+
+// The ids of an animal and of all its ancestors, worked out plainly from the records.
+pub fn lineage(records: [Record], id: Str) -> Set<Text> {
+  record = records.first_where(record => record.id == id) else panic("{id} has a record")
+  var ids = Set.of([record.id])
+  if record.sire is some(sire) { ids.add_all(lineage(records, sire)) }
+  if record.dam is some(dam) { ids.add_all(lineage(records, dam)) }
+  ids
 }

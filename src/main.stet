@@ -2,8 +2,9 @@
 import cli
 import grants
 import io
-import system
 import ./old_module
+import ./pedigree { Pedigree }
+import ./report
 
 // Plans alpaca matings from a folder of herd records.
 data Options {
@@ -17,16 +18,18 @@ type Command =
 // The folder is an option because a sandbox that's granted an operand can read every operand.
 Options is cli.Cli { records as "-r --records FOLDER", command as "COMMAND" }
 
-fn report_error(exit_code: u8, message: Str) -> u8 {
-  io.report(exit_code, "alpaca: {system.unquoted_line(message)}")
+fn stop(exit_code: u8, message: Str) -> u8 {
+  io.print_error("alpaca: {message}")
+  exit_code
 }
 
 fn main() -> u8 {
   options = cli.read<Options>("alpaca") catch e { return cli.report(e) }
   records = old_module.load(grants.readable(options.records.path())) catch e {
-    return report_error(1, "can't load the records: {e.message}")
+    return stop(1, "can't load the records: {report.safe(e.message)}")
   }
 
-  Console.print("{records.size.with_noun("animal", "animals")} loaded.")
+  herd = Pedigree.check(records) catch e { return stop(1, report.problems(e.problems)) }
+  Console.print(report.summary(herd).trim_end())
   0
 }

@@ -1,0 +1,106 @@
+// Checks that the records make sense together, and puts the animals in order of generation.
+import graph
+import ./old_module { Record, Sex }
+
+// A parent is given by its position in the pedigree, and is none if it's unknown.
+pub data Animal { record: Record, sire: Size?, dam: Size?, generation: Size }
+
+// Parents come before their children, so no animal in a Pedigree is its own ancestor.
+pub type Pedigree { pub readonly animals: List<Animal> }
+  where every at in 0..animals.size {
+    comes_before(animals[at].sire, at) and comes_before(animals[at].dam, at)
+  }
+
+fn comes_before(parent: Size?, child: Int) -> Bool {
+  if parent is some(at) { at < child } else { true }
+}
+
+pub table Role | sex: Sex {
+  sire         | :male
+  dam          | :female
+}
+
+// One record's naming of a parent.
+pub data Link { child: Record, role: Role, parent: Text }
+
+pub type Problem =
+  | own_ancestor(List<Link>)  // each link's parent is the next one's child, round to the first
+  | duplicate(Record, Record)
+  | missing_parent(Link)
+  | wrong_sex(Link)
+
+pub data Refused { problems: List<Problem> }
+
+pub fn Pedigree.check(records: [Record]) -> Pedigree {
+  // Sorting first makes the result the same for any order of the records.
+  sorted = records.sorted_by(record => record.id[..])
+  var problems = List<Problem>(), sexes = Map<Text, Sex>()
+  for at, record in sorted {
+    if sexes.has(record.id) { problems.push(:duplicate(sorted[at - 1], record)) }
+    sexes[record.id] = record.sex
+  }
+
+  links = sorted.flat_map(links_of)
+  var edges = List<(Text, Text)>()
+  for link in links {
+    sex = sexes.get(link.parent) else {
+      problems.push(:missing_parent(link))
+      continue
+    }
+
+    if sex != link.role.sex { problems.push(:wrong_sex(link)) }
+    edges.push((link.child.id, link.parent))
+  }
+
+  match graph.dependency_order(sexes.keys(), edges) {
+    :cycle(ids) => problems.insert(0, :own_ancestor(links_around(ids, links)))
+    :sorted(ids) => if problems.is_empty() { return by_generation(sorted, ids) }
+  }
+
+  fail Refused { problems }
+}
+
+fn links_of(child: Record) -> List<Link> {
+  var links = List<Link>()
+  if child.sire is some(parent) { links.push(Link { child, role: :sire, parent }) }
+  if child.dam is some(parent) { links.push(Link { child, role: :dam, parent }) }
+  links
+}
+
+fn links_around(cycle: [Text], links: [Link]) -> List<Link> {
+  List.filled_by(cycle.size, at => {
+    parent = cycle[(at + 1) % cycle.size]
+    links.first_where(link => link.child.id == cycle[at] and link.parent == parent)
+      else panic("a cycle is made of links")
+  })
+}
+
+// An animal's generation is one more than its later parent's, since the two may differ.
+fn by_generation(records: [Record], parents_first: [Text]) -> Pedigree {
+  by_id = Map.of(records, record => (record.id, record))
+  var generations = Map<Text, Size>()
+  for id in parents_first {
+    after_parents = links_of(by_id[id]).map(link => generations[link.parent] + 1)
+    generations[id] = after_parents.max() else 0
+  }
+
+  var animals = List<Animal>(), positions = Map<Text, Size>()
+  for at, record in records.sorted_by(record => generations[record.id]) {
+    sire = record.sire.map(id => positions[id])
+    dam = record.dam.map(id => positions[id])
+    animals.push(Animal { record, sire, dam, generation: generations[record.id] })
+    positions[record.id] = at
+  }
+
+  Pedigree { animals }
+}
+
+pub fn Pedigree.size(self) -> Size { @animals.size }
+
+pub fn Pedigree.generation_count(self) -> Int {
+  if @animals.last() is some(youngest) { youngest.generation + 1 } else { 0 }
+}
+
+pub fn Pedigree.find_id(self, id: Str) -> Size? {
+  @animals.find_where(animal => animal.record.id == id)
+}

@@ -1,0 +1,64 @@
+import ./herds { HerdSize, female, male }
+
+fn problems(records: [Record]) -> List<Problem> {
+  _ = Pedigree.check(records) catch e { return e.problems }
+  []
+}
+
+expect Pedigree.check([]).generation_count() == 0
+
+test "a generation follows the later parent's" {
+  herd = Pedigree.check([male("a", "d", "b"), female("b", "d", "c"), female("c"), male("d")])
+  expect herd.animals.map(animal => "{animal.record.id}{animal.generation}")
+    == ["c0", "d0", "b1", "a2"]
+}
+
+test "each animal keeps the parents that its record names" (seed: u64, size: HerdSize) {
+  records = herds.random_herd(seed, size)
+  herd = Pedigree.check(records)
+  expect herd.size() == size
+  for record in records {
+    animal = herd.animals[herd.find_id(record.id) else panic("an animal was lost")]
+    expect animal.record == record
+    expect animal.sire.map(at => herd.animals[at].record.id) == record.sire
+    expect animal.dam.map(at => herd.animals[at].record.id) == record.dam
+  }
+}
+
+test "the order of the records makes no difference" (seed: u64, size: HerdSize) {
+  records = herds.random_herd(seed, size)
+  expect Pedigree.check(records) == Pedigree.check(records.reversed())
+  expect Pedigree.check(records) == Pedigree.check(records.sorted_by(record => record.id[..]))
+}
+
+test "a changed parent is refused exactly when it makes a loop, which is shown" (
+  seed: u64,
+  size: HerdSize,
+  child_number: u8,
+) {
+  records = herds.random_herd(seed, size)
+  at = Int(child_number) % size
+  for parent in records {
+    var changed = copy records
+    if parent.sex is :male { changed[at].sire = parent.id } else { changed[at].dam = parent.id }
+    found = problems(changed)
+    if not herds.lineage(records, parent.id).has(records[at].id) {
+      expect found == []
+      continue
+    }
+
+    [:own_ancestor(links)] = found else panic("the loop wasn't found")
+    expect links.any(link => link.child == changed[at])
+    for step, link in links {
+      expect changed.has(link.child)
+      expect (if link.role is :sire { link.child.sire } else { link.child.dam }) == link.parent
+      expect link.parent == links[(step + 1) % links.size].child.id
+    }
+  }
+}
+
+test "a loop comes first, even among other problems" {
+  expect problems([female("a", "a")]) is [:own_ancestor([_]), :wrong_sex(_)]
+  expect problems([male("a"), male("a", "b"), male("b", "a", "x")])
+    is [:own_ancestor([_, _]), :duplicate(_, _), :missing_parent(_)]
+}
