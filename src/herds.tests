@@ -1,6 +1,7 @@
 // Made-up herds for the other modules' tests.
 import random
 import ./old_module { Record }
+import ./pedigree { Pedigree }
 
 pub fn male(id: Str, take sire: Text? = none, take dam: Text? = none) -> Record {
   Record { id, sex: :male, sire, dam }
@@ -60,3 +61,5 @@ pub fn lineage(records: [Record], id: Str) -> Set<Text> {
   if record.dam is some(dam) { ids.add_all(lineage(records, dam)) }
   ids
 }
+
+pub fn position(herd: Pedigree, id: Str) -> Size { herd.find_id(id) else panic("{id} is missing") }

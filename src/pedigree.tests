@@ -18,7 +18,7 @@ test "each animal keeps the parents that its record names" (seed: u64, size: Her
   herd = Pedigree.check(records)
   expect herd.size() == size
   for record in records {
-    animal = herd.animals[herd.find_id(record.id) else panic("an animal was lost")]
+    animal = herd.animals[herds.position(herd, record.id)]
     expect animal.record == record
     expect animal.sire.map(at => herd.animals[at].record.id) == record.sire
     expect animal.dam.map(at => herd.animals[at].record.id) == record.dam
