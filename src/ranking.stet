@@ -1,0 +1,99 @@
+// Judges each match, and puts them in order.
+import ./ancestry { full_record, has_full_generations, is_shared, places_filled }
+import ./kinship { Coefficient, Matrix }
+import ./pedigree { Animal, Pedigree }
+
+// How far a match's coefficient can be trusted, from best to worst. An unknown ancestor adds
+// nothing to a coefficient, so the males that we know least about would otherwise look the best.
+pub type Evidence = full | thin | unknown_parent
+
+pub type Verdict = unrelated | cannot_tell | related | close | very_close
+
+pub data Match { sire: Size, inbreeding: Coefficient, evidence: Evidence, verdict: Verdict }
+
+const first_cousins = kinship.one / 16
+const half_siblings = kinship.one / 8
+
+fn evidence_for(herd: Pedigree, sire: Size, dam: Size) -> Evidence {
+  if herd.animals[sire].sire is none or herd.animals[sire].dam is none { return :unknown_parent }
+  if places_filled(herd, sire) == full_record and places_filled(herd, dam) == full_record {
+    :full
+  } else {
+    :thin
+  }
+}
+
+// A distant enough ancestor rounds to a coefficient of 0, so that doesn't show there's none.
+fn verdict_for(inbreeding: Coefficient, shares_ancestor: Bool, evidence: Evidence) -> Verdict {
+  if inbreeding >= half_siblings { return :very_close }
+  if inbreeding >= first_cousins { return :close }
+  if shares_ancestor { return :related }
+  if evidence is :full { :unrelated } else { :cannot_tell }
+}
+
+// A match only counts as well recorded, or as unrelated, if the records bear that out.
+pub spec fn is_honest(judged: Match, herd: Pedigree, dam: Int) -> Bool {
+  is_recorded = has_full_generations(herd, judged.sire, 3) and has_full_generations(herd, dam, 3)
+  (judged.evidence is :full) == is_recorded
+    and (judged.evidence is :unknown_parent) == not has_full_generations(herd, judged.sire, 1)
+    and if judged.verdict is :unrelated {
+      is_recorded and every at in 0..herd.animals.size { not is_shared(herd, judged.sire, dam, at) }
+    }
+}
+
+pub fn judge(herd: Pedigree, matrix: Matrix, sire: Size, dam: Size) -> Match {
+  claim result.sire == sire and result.inbreeding == matrix.between(sire, dam)
+  claim is_honest(result, herd, dam)
+
+  inbreeding = matrix.between(sire, dam)
+  evidence = evidence_for(herd, sire, dam)
+  shares_ancestor = not ancestry.shared(herd, sire, dam).is_empty()
+  Match { sire, inbreeding, evidence, verdict: verdict_for(inbreeding, shares_ancestor, evidence) }
+}
+
+fn is_candidate(animal: Animal) -> Bool {
+  animal.record.sex is :male and animal.record.is_available
+}
+
+pub fn rank(herd: Pedigree, matrix: Matrix, dam: Size) -> List<Match> {
+  claim every each in result { each.sire < herd.animals.size }
+  claim every at in 0..herd.animals.size {
+    record = herd.animals[at].record
+    result.count(each => each.sire == at)
+      == if record.sex is :male and record.is_available { 1 } else { 0 }
+  }
+
+  claim every each in result {
+    is_honest(each, herd, dam) and each.inbreeding == matrix.between(each.sire, dam)
+  }
+
+  claim every i in 0..result.size {
+    every j in i..result.size {
+      Int(result[i].evidence) <= Int(result[j].evidence)
+        and if result[i].evidence == result[j].evidence {
+          result[i].inbreeding <= result[j].inbreeding
+        }
+    }
+  }
+
+  // The harm: a male with an unknown parent passes for a safe match.
+  claim every each in result {
+    if herd.animals[each.sire].sire is none or herd.animals[each.sire].dam is none {
+      each.verdict is not :unrelated and each.evidence is :unknown_parent
+    }
+  }
+
+  var matches = List<Match>()
+  for sire, animal in herd.animals {
+    invariant every each in matches { each.sire < sire }
+    invariant every at in 0..herd.animals.size {
+      matches.count(each => each.sire == at)
+        == if at < sire and is_candidate(herd.animals[at]) { 1 } else { 0 }
+    }
+
+    if is_candidate(animal) { matches.push(judge(herd, matrix, sire, dam)) }
+  }
+
+  matches.sort_by(each => (Int(each.evidence), each.inbreeding, Int(each.verdict)))
+  matches
+}

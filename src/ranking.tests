@@ -1,0 +1,53 @@
+import grants
+import ./herds { female, male, position }
+import ./old_module { Record }
+
+fn verdicts(records: [Record], dam: Str) -> List<Text> {
+  herd = Pedigree.check(records)
+  rank(herd, Matrix.of(herd), position(herd, dam))
+    .map(each => "{herd.animals[each.sire].record.id} {each.evidence.name} {each.verdict.name}")
+}
+
+fn farm() -> List<Record> { old_module.load(grants.readable("testdata/farm")) }
+
+test "males of thin or unknown ancestry come after the rest, whatever their figures" {
+  expect verdicts(farm(), "H16") == [
+    "R15 full unrelated",
+    "H21 full related",
+    "H20 full close",
+    "H19 full very_close",
+    "H17 full very_close",
+    "R13 thin cannot_tell",
+    "H22 thin close",
+    "H13 thin very_close",
+    "H23 unknown_parent cannot_tell",
+    "H24 unknown_parent cannot_tell",
+  ]
+}
+
+test "no male is unrelated to a female whose own parents are unknown" {
+  found = verdicts(farm() + [female("bought")], "bought")
+  expect found.size == 10 and found.all(line => line.ends_with("cannot_tell"))
+}
+
+test "a male of unknown parents is still known to be his daughter's father" {
+  expect verdicts([male("s"), female("d", "s")], "d") == ["s unknown_parent very_close"]
+}
+
+test "an ancestor too distant to register still makes a pair related" {
+  var records: List<Record> = [male("root")]
+  for side in ["his", "her"] {
+    for n in 0..40 {
+      sire: Text = if n == 0 { "root" } else { "{side}{n - 1}" }
+      records.push(male("{side}{n}", sire, "{side} dam"))
+    }
+
+    records.extend([female("{side} dam"), female("{side} daughter", "{side}39", "{side} dam")])
+  }
+
+  herd = Pedigree.check(records)
+  judged = judge(herd, Matrix.of(herd), position(herd, "his39"), position(herd, "her daughter"))
+  expect judged.inbreeding == 0 and judged.verdict is :related
+}
+
+expect verdicts([female("alone")], "alone") == []
