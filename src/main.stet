@@ -2,8 +2,10 @@
 import cli
 import grants
 import io
+import ./kinship { Matrix }
 import ./old_module
 import ./pedigree { Pedigree }
+import ./ranking
 import ./report
 
 // Plans alpaca matings from a folder of herd records.
@@ -13,10 +15,24 @@ data Options {
 }
 
 type Command =
-  | check  // check the records
+  | rank(female: Text)  // rank the available males for a female, given by id or name
+  | check               // check the records
 
 // The folder is an option because a sandbox that's granted an operand can read every operand.
 Options is cli.Cli { records as "-r --records FOLDER", command as "COMMAND" }
+
+// Returns the exit code.
+fn run(command: Command, herd: Pedigree) -> u8 {
+  match command {
+    :check => io.write_stdout(report.summary(herd))
+    :rank(female) => {
+      dam = herd.find(female, :female)
+      io.write_stdout(report.ranked(herd, dam, ranking.rank(herd, Matrix.of(herd), dam)))
+    }
+  }
+
+  0
+}
 
 fn stop(exit_code: u8, message: Str) -> u8 {
   io.print_error("alpaca: {message}")
@@ -30,6 +46,10 @@ fn main() -> u8 {
   }
 
   herd = Pedigree.check(records) catch e { return stop(1, report.problems(e.problems)) }
-  Console.print(report.summary(herd).trim_end())
-  0
+  run(options.command, herd) catch e {
+    match e {
+      pedigree.NotFound(failure) => stop(2, report.not_found(failure))
+      io.Error(reason) => stop(2, "the output is incomplete: {reason}")
+    }
+  }
 }

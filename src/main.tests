@@ -1,6 +1,8 @@
 // These run the real main and the real Rust module, on the herds in testdata/.
 import server/scenarios { CommandResult, run_command }
 
+const ranking_for_luna: [u8] = embed "../testdata/rank_luna.txt"
+
 fn with_tool(scene: fn()) { scenarios.run(main, autostart: false, scene) }
 
 test "a sound pedigree is summed up" with scenarios {
@@ -20,7 +22,9 @@ test "a loop stops the program, and is shown" with scenarios {
 
     """
   with_tool(() => {
-    expect run_command("-r testdata/loop check") == CommandResult { exit_code: 1, stderr }
+    for command in ["check", "rank Dot"] {
+      expect run_command("-r testdata/loop {command}") == CommandResult { exit_code: 1, stderr }
+    }
   })
 }
 
@@ -41,5 +45,21 @@ test "a file that can't be loaded is reported" with scenarios {
   stderr = "alpaca: can't load the records: herd.csv:2: the id is blank\n"
   with_tool(() => {
     expect run_command("-r testdata/no_id check") == CommandResult { exit_code: 1, stderr }
+  })
+}
+
+test "sires are ranked for a female, by her id or her name" with scenarios {
+  with_tool(() => {
+    for female in ["H16", "luna"] {
+      expect run_command("-r testdata/farm rank {female}")
+        == CommandResult { stdout: ranking_for_luna.utf8_lossy() }
+    }
+  })
+}
+
+test "a male can't be the dam" with scenarios {
+  stderr = "alpaca: there's no female with the id or name 'Orion'\n"
+  with_tool(() => {
+    expect run_command("-r testdata/farm rank Orion") == CommandResult { exit_code: 2, stderr }
   })
 }

@@ -1,5 +1,6 @@
 // Checks that the records make sense together, and puts the animals in order of generation.
 import graph
+import unicode
 import ./old_module { Record, Sex }
 
 // A parent is given by its position in the pedigree, and is none if it's unknown.
@@ -103,4 +104,23 @@ pub fn Pedigree.generation_count(self) -> Int {
 
 pub fn Pedigree.find_id(self, id: Str) -> Size? {
   @animals.find_where(animal => animal.record.id == id)
+}
+
+// No animal answers to what was asked for, or several namesakes do.
+pub data NotFound { asked: Text, sex: Sex, namesakes: List<Record> }
+
+// Finds the animal of this sex that has this id, or else the only one that has this name.
+pub fn Pedigree.find(self, asked: Str, sex: Sex) -> Size {
+  if @find_id(asked) is some(at) and @animals[at].record.sex == sex { return at }
+  key = unicode.name_key(asked)
+  var named = List<Size>()
+  for at, animal in @animals {
+    name = animal.record.name
+    if animal.record.sex == sex and not name.is_empty() and unicode.name_key(name) == key {
+      named.push(at)
+    }
+  }
+
+  [only] = named else fail NotFound { asked, sex, namesakes: named.map(at => @animals[at].record) }
+  only
 }

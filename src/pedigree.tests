@@ -62,3 +62,18 @@ test "a loop comes first, even among other problems" {
   expect problems([male("a"), male("a", "b"), male("b", "a", "x")])
     is [:own_ancestor([_, _]), :duplicate(_, _), :missing_parent(_)]
 }
+
+test "an animal is found by its id, or by a name that's its alone" {
+  herd = Pedigree.check([
+    Record { ..female("a"), name: "Luna" },
+    Record { ..female("b"), name: "a" },
+    Record { ..female("c"), name: "Star" },
+    Record { ..female("d"), name: "star" },
+    Record { ..male("e"), name: "Luna" },
+    female("f"),
+  ])
+  expect herd.find("a", :female) == 0 and herd.find("LUNA", :female) == 0
+  expect herd.find("Luna", :male) == 4
+  expect herd.find("Star", :female) fails NotFound { namesakes: [_, _], .. }
+  expect herd.find(each("e", "", "g"), :female) fails NotFound { namesakes: [], .. }
+}

@@ -1,7 +1,13 @@
 // The words that a breeder reads.
 import printf
+import unicode
+import ./ancestry { full_record, places_filled }
+import ./kinship
 import ./old_module { Record }
-import ./pedigree { Link, Pedigree, Problem }
+import ./pedigree { Link, NotFound, Pedigree, Problem }
+import ./ranking { Evidence, Match, Verdict }
+
+const ancestors_per_row = 3
 
 // Records may come from other farms, so their text mustn't be able to steer the terminal.
 pub fn safe(text: Str) -> Text { printf.replace_control_chars(text) }
@@ -9,6 +15,8 @@ pub fn safe(text: Str) -> Text { printf.replace_control_chars(text) }
 fn label(record: Record) -> Text {
   safe(if record.name.is_empty() { record.id } else { "{record.name} ({record.id})" })
 }
+
+fn label_at(herd: Pedigree, at: Size) -> Text { label(herd.animals[at].record) }
 
 fn link_line(link: Link) -> Text {
   "{safe(link.child.source)}: the {link.role.name} of {label(link.child)} is {safe(link.parent)}"
@@ -31,9 +39,91 @@ pub fn problems(found: [Problem]) -> Text {
   "the records can't be used.\n{found.map(problem_text).join("\n")}"
 }
 
+pub fn not_found(failure: NotFound) -> Text {
+  if failure.namesakes.is_empty() {
+    return safe("there's no {failure.sex.name} with the id or name '{failure.asked}'")
+  }
+
+  "that name is shared, so give an id: {failure.namesakes.map(label).join(", ")}"
+}
+
 pub fn summary(herd: Pedigree) -> Text {
   animals = herd.size().with_noun("animal", "animals")
   generations = herd.generation_count().with_noun("generation", "generations")
   gaps = herd.animals.count(animal => animal.sire is none or animal.dam is none)
   "The pedigree is sound: {animals} in {generations}, {gaps} with an unknown parent.\n"
+}
+
+table verdict_text(verdict: Verdict) -> Str {
+  :unrelated   => "unrelated on record"
+  :cannot_tell => "CAN'T TELL"
+  :related     => "related"
+  :close       => "CLOSE"
+  :very_close  => "VERY CLOSE"
+}
+
+table heading(evidence: Evidence) -> Str {
+  :full           => "Well recorded: three full generations are known on both sides."
+  :thin           => "Thin ancestry, his or hers: the true figure may be higher."
+  :unknown_parent => "Unknown parent: not ranked, as any of these may be her close relative."
+}
+
+// Only a match that's judged unrelated shows as 0.00%. Rounding down keeps "at least" true.
+fn figure(judged: Match) -> Text {
+  if judged.verdict is :cannot_tell { return "unknown" }
+  hundredths = judged.inbreeding.mul_div(10_000, kinship.one, :floor) else panic("it's at most 1")
+  if hundredths == 0 and judged.verdict is not :unrelated {
+    return if judged.evidence is :full { "under 0.01%" } else { "above 0%" }
+  }
+
+  percent = "{hundredths / 100}.{(hundredths % 100).zero_pad(2)}%"
+  if judged.evidence is :full { percent } else { "at least {percent}" }
+}
+
+fn known_ancestors(herd: Pedigree, animal: Size) -> Text {
+  "{places_filled(herd, animal)} of {full_record}"
+}
+
+fn nearest_shared(herd: Pedigree, sire: Size, dam: Size) -> Text {
+  shared = ancestry.nearest_first(ancestry.shared(herd, sire, dam))
+  if shared.is_empty() { return "none on record" }
+  names = shared.first_items(ancestors_per_row).map(found => label_at(herd, found.ancestor))
+  others = shared.size - names.size
+  if others == 0 { names.join(", ") } else { "{names.join(", ")} and {others} more" }
+}
+
+fn match_table(herd: Pedigree, dam: Size, matches: [Match]) -> Text {
+  var rows: List<List<Text>> = [
+    ["#", "Sire", "Inbreeding", "Verdict", "Ancestry", "Shared ancestors"],
+  ]
+  for at, judged in matches {
+    rows.push([
+      if judged.evidence is :unknown_parent { "-" } else { "{at + 1}" },
+      label_at(herd, judged.sire),
+      figure(judged),
+      verdict_text(judged.verdict),
+      known_ancestors(herd, judged.sire),
+      nearest_shared(herd, judged.sire, dam),
+    ])
+  }
+
+  unicode.format_table(rows, [:right, :left, :right, :left, :right, :left])
+}
+
+pub fn ranked(herd: Pedigree, dam: Size, matches: [Match]) -> Text {
+  if matches.is_empty() { return "No male is available for {label_at(herd, dam)}.\n" }
+  var text = "Sires for {label_at(herd, dam)}, by how inbred the cria would be.\n"
+  text.add("Her ancestry: {known_ancestors(herd, dam)} known, back to her great-grandparents.\n")
+  if places_filled(herd, dam) < full_record {
+    text.add("That's too thin to call any male unrelated to her.\n")
+  }
+
+  for evidence in Evidence.all {
+    group = matches.filter(judged => judged.evidence == evidence)
+    if not group.is_empty() {
+      text.add("\n{heading(evidence)}\n{match_table(herd, dam, group)}")
+    }
+  }
+
+  text
 }

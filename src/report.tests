@@ -1,0 +1,43 @@
+import ./herds { HerdSize, female, male }
+import ./kinship { Coefficient, Matrix }
+
+fn ranking_text(records: [Record], dam_id: Str) -> Text {
+  herd = Pedigree.check(records)
+  dam = herds.position(herd, dam_id)
+  ranked(herd, dam, ranking.rank(herd, Matrix.of(herd), dam))
+}
+
+test "a male with an unknown parent is never shown as a safe match" (seed: u64, size: HerdSize) {
+  records = herds.random_herd(seed, size)
+  doubtful = records.filter(record => {
+    record.sex is :male and record.is_available and (record.sire is none or record.dam is none)
+  })
+
+  for dam in records.filter(record => record.sex is :female) {
+    text = ranking_text(records, dam.id)
+    (ranked_part, rest) = text.cut_text("Unknown parent: not ranked")
+    for sire in doubtful {
+      expect not ranked_part.lines().any(line => line.words().get(1) == sire.id)
+      row = (rest else "").lines().first_where(line => line.words().get(1) == sire.id)
+        else panic("{sire.id} isn't listed")
+      expect row.contains("CAN'T TELL") or row.contains("at least")
+      expect not row.contains("unrelated") and not row.contains(" 0.00%")
+    }
+  }
+}
+
+fn related_figure(inbreeding: Coefficient, evidence: Evidence) -> Text {
+  figure(Match { sire: 0, inbreeding, evidence, verdict: :related })
+}
+
+expect related_figure(each(0, 1), :full) == "under 0.01%"
+expect related_figure(each(0, 1), each(:thin, :unknown_parent)) == "above 0%"
+expect related_figure(kinship.one / 16 - 1, :thin) == "at least 6.24%"
+expect related_figure(kinship.one, :full) == "100.00%"
+
+expect ranking_text([female("a")], "a") == "No male is available for a.\n"
+expect ranking_text([female("a"), male("b")], "a").contains("too thin to call any male unrelated")
+expect not ranking_text([Record { ..female("a"), name: "\x1b[2J" }], "a").contains("\x1b")
+
+expect not_found(NotFound { asked: "Star", sex: :female, namesakes: [female("a"), female("b")] })
+  == "that name is shared, so give an id: a, b"
