@@ -15,8 +15,9 @@ data Options {
 }
 
 type Command =
-  | rank(female: Text)  // rank the available males for a female, given by id or name
-  | check               // check the records
+  | rank(female: Text)              // rank the available males for a female, given by id or name
+  | pair(female: Text, male: Text)  // show one match, with every ancestor that the two share
+  | check                           // check the records
 
 // The folder is an option because a sandbox that's granted an operand can read every operand.
 Options is cli.Cli { records as "-r --records FOLDER", command as "COMMAND" }
@@ -28,6 +29,11 @@ fn run(command: Command, herd: Pedigree) -> u8 {
     :rank(female) => {
       dam = herd.find(female, :female)
       io.write_stdout(report.ranked(herd, dam, ranking.rank(herd, Matrix.of(herd), dam)))
+    }
+    :pair(female, male) => {
+      dam = herd.find(female, :female)
+      sire = herd.find(male, :male)
+      io.write_stdout(report.pair(herd, dam, ranking.judge(herd, Matrix.of(herd), sire, dam)))
     }
   }
 

@@ -22,7 +22,7 @@ test "a loop stops the program, and is shown" with scenarios {
 
     """
   with_tool(() => {
-    for command in ["check", "rank Dot"] {
+    for command in ["check", "rank Dot", "pair Dot Cain"] {
       expect run_command("-r testdata/loop {command}") == CommandResult { exit_code: 1, stderr }
     }
   })
@@ -61,5 +61,43 @@ test "a male can't be the dam" with scenarios {
   stderr = "alpaca: there's no female with the id or name 'Orion'\n"
   with_tool(() => {
     expect run_command("-r testdata/farm rank Orion") == CommandResult { exit_code: 2, stderr }
+  })
+}
+
+test "one pair is shown with all that they share" with scenarios {
+  stdout = """
+    A cria of Luna (H16) by Moss (H21)
+    Inbreeding: 3.12%
+    Verdict: related
+    Ancestry: hers 14 of 14, his 14 of 14
+
+    Shared ancestor  To her           To him
+    Apollo (H09)     grandsire        great-grandsire
+    Daisy (H12)      granddam         great-granddam
+    Inca (H01)       great-grandsire  4 generations back
+    Quilla (H02)     great-granddam   4 generations back
+    Tupac (H07)      great-grandsire  4 generations back
+    Sisa (H08)       great-granddam   4 generations back
+
+    """
+  with_tool(() => {
+    expect run_command("-r testdata/farm pair Luna Moss") == CommandResult { stdout }
+  })
+}
+
+test "a male of unknown parents isn't called unrelated when he's asked for" with scenarios {
+  stdout = """
+    A cria of Fern (R16) by Inca (H01)
+    He's listed as not available.
+    Inbreeding: unknown
+    Verdict: CAN'T TELL
+    Ancestry: hers 14 of 14, his 0 of 14
+    He has an unknown parent, and may be her close relative.
+
+    No shared ancestor is on record.
+
+    """
+  with_tool(() => {
+    expect run_command("-r testdata/farm pair Fern Inca") == CommandResult { stdout }
   })
 }

@@ -3,7 +3,7 @@ import printf
 import unicode
 import ./ancestry { full_record, places_filled }
 import ./kinship
-import ./old_module { Record }
+import ./old_module { Record, Sex }
 import ./pedigree { Link, NotFound, Pedigree, Problem }
 import ./ranking { Evidence, Match, Verdict }
 
@@ -125,5 +125,48 @@ pub fn ranked(herd: Pedigree, dam: Size, matches: [Match]) -> Text {
     }
   }
 
+  text
+}
+
+table caution(evidence: Evidence) -> Str {
+  :full           => ""
+  :thin           => "That's thin, so the true figure may be higher.\n"
+  :unknown_parent => "He has an unknown parent, and may be her close relative.\n"
+}
+
+fn relation(generations_back: Int, sex: Sex) -> Text {
+  parent = if sex is :male { "sire" } else { "dam" }
+  match generations_back {
+    0 => if sex is :male { "himself" } else { "herself" }
+    1 => parent
+    2 => "grand{parent}"
+    3 => "great-grand{parent}"
+    else => "{generations_back} generations back"
+  }
+}
+
+fn shared_table(herd: Pedigree, sire: Size, dam: Size) -> Text {
+  shared = ancestry.nearest_first(ancestry.shared(herd, sire, dam))
+  if shared.is_empty() { return "No shared ancestor is on record.\n" }
+  var rows: List<List<Text>> = [["Shared ancestor", "To her", "To him"]]
+  for found in shared {
+    record = herd.animals[found.ancestor].record
+    rows.push([
+      label(record),
+      relation(found.behind_dam, record.sex),
+      relation(found.behind_sire, record.sex),
+    ])
+  }
+
+  unicode.format_table(rows, [])
+}
+
+pub fn pair(herd: Pedigree, dam: Size, judged: Match) -> Text {
+  sire = judged.sire
+  var text = "A cria of {label_at(herd, dam)} by {label_at(herd, sire)}\n"
+  if not herd.animals[sire].record.is_available { text.add("He's listed as not available.\n") }
+  text.add("Inbreeding: {figure(judged)}\nVerdict: {verdict_text(judged.verdict)}\n")
+  text.add("Ancestry: hers {known_ancestors(herd, dam)}, his {known_ancestors(herd, sire)}\n")
+  text.add("{caution(judged.evidence)}\n{shared_table(herd, sire, dam)}")
   text
 }

@@ -41,3 +41,6 @@ expect not ranking_text([Record { ..female("a"), name: "\x1b[2J" }], "a").contai
 
 expect not_found(NotFound { asked: "Star", sex: :female, namesakes: [female("a"), female("b")] })
   == "that name is shared, so give an id: a, b"
+
+expect relation(0, :male) == "himself" and relation(0, :female) == "herself"
+expect relation(1, :female) == "dam"
