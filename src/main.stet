@@ -2,6 +2,7 @@
 import cli
 import grants
 import io
+import ./comparison
 import ./kinship { Matrix }
 import ./old_module
 import ./pedigree { Pedigree }
@@ -17,7 +18,15 @@ data Options {
 type Command =
   | rank(female: Text)              // rank the available males for a female, given by id or name
   | pair(female: Text, male: Text)  // show one match, with every ancestor that the two share
-  | check                           // check the records
+  // check the herd's figures, or her matches', with the old module
+  | compare(female: Text?, Compare)
+  | check  // check the records
+
+data Compare {
+  time_limit: Duration = 10s,  // how long the old module may take
+}
+
+Compare is cli.Cli { time_limit as "--time-limit TIME" }
 
 // The folder is an option because a sandbox that's granted an operand can read every operand.
 Options is cli.Cli { records as "-r --records FOLDER", command as "COMMAND" }
@@ -34,6 +43,18 @@ fn run(command: Command, herd: Pedigree) -> u8 {
       dam = herd.find(female, :female)
       sire = herd.find(male, :male)
       io.write_stdout(report.pair(herd, dam, ranking.judge(herd, Matrix.of(herd), sire, dam)))
+    }
+    :compare(female, options) => {
+      dam = female.map(asked => herd.find(asked, :female))
+      cases = if dam is some(at) {
+        comparison.possible_matings(herd, at)
+      } else {
+        comparison.births(herd)
+      }
+
+      rows = comparison.compare(herd, cases, options.time_limit)
+      io.write_stdout(report.compared(herd, dam, rows))
+      return comparison.outcome(rows).exit_code
     }
   }
 

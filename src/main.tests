@@ -22,7 +22,7 @@ test "a loop stops the program, and is shown" with scenarios {
 
     """
   with_tool(() => {
-    for command in ["check", "rank Dot", "pair Dot Cain"] {
+    for command in ["check", "rank Dot", "pair Dot Cain", "compare"] {
       expect run_command("-r testdata/loop {command}") == CommandResult { exit_code: 1, stderr }
     }
   })
@@ -99,5 +99,21 @@ test "a male of unknown parents isn't called unrelated when he's asked for" with
     """
   with_tool(() => {
     expect run_command("-r testdata/farm pair Fern Inca") == CommandResult { stdout }
+  })
+}
+
+test "the herd's coefficients, or a female's matches, are compared" with scenarios {
+  with_tool(() => {
+    whole = run_command("-r testdata/farm compare")
+    expect whole.exit_code == 0
+    expect whole.stdout.contains("\nPepper (H18)  0.1250000000000  0.1250000000000  agree\n")
+    expect whole.stdout.ends_with("agree within rounding: 22 agree, 0 differ, 0 not compared.\n")
+
+    hers = run_command("-r testdata/farm compare Luna")
+    expect hers.exit_code == 0
+    expect hers.stdout.contains("\nMoss (H21)       0.0312500000000  0.0312500000000  agree\n")
+    expect hers.stdout.lines()
+      .any(line => line.starts_with("Ghost") and line.contains("unknown parent"))
+    expect hers.stdout.ends_with("agree within rounding: 10 agree, 0 differ, 0 not compared.\n")
   })
 }

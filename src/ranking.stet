@@ -14,7 +14,7 @@ pub data Match { sire: Size, inbreeding: Coefficient, evidence: Evidence, verdic
 const first_cousins = kinship.one / 16
 const half_siblings = kinship.one / 8
 
-fn evidence_for(herd: Pedigree, sire: Size, dam: Size) -> Evidence {
+pub fn evidence_for(herd: Pedigree, sire: Size, dam: Size) -> Evidence {
   if herd.animals[sire].sire is none or herd.animals[sire].dam is none { return :unknown_parent }
   if places_filled(herd, sire) == full_record and places_filled(herd, dam) == full_record {
     :full
@@ -51,7 +51,7 @@ pub fn judge(herd: Pedigree, matrix: Matrix, sire: Size, dam: Size) -> Match {
   Match { sire, inbreeding, evidence, verdict: verdict_for(inbreeding, shares_ancestor, evidence) }
 }
 
-fn is_candidate(animal: Animal) -> Bool {
+pub fn is_candidate(animal: Animal) -> Bool {
   animal.record.sex is :male and animal.record.is_available
 }
 

@@ -2,6 +2,7 @@
 import printf
 import unicode
 import ./ancestry { full_record, places_filled }
+import ./comparison { Outcome, Row }
 import ./kinship
 import ./old_module { Record, Sex }
 import ./pedigree { Link, NotFound, Pedigree, Problem }
@@ -169,4 +170,46 @@ pub fn pair(herd: Pedigree, dam: Size, judged: Match) -> Text {
   text.add("Ancestry: hers {known_ancestors(herd, dam)}, his {known_ancestors(herd, sire)}\n")
   text.add("{caution(judged.evidence)}\n{shared_table(herd, sire, dam)}")
   text
+}
+
+table outcome_text(outcome: Outcome) -> Str {
+  :agreed     => "agree"
+  :disagreed  => "DIFFER"
+  :unfinished => "not compared"
+}
+
+table doubt(evidence: Evidence) -> Str {
+  :full           => ""
+  :thin           => " (thin ancestry: may be higher)"
+  :unknown_parent => " (unknown parent: may be her close relative)"
+}
+
+fn conclusion(rows: [Row]) -> Text {
+  differing = rows.count(row => row.outcome() is :disagreed)
+  skipped = rows.count(row => row.outcome() is :unfinished)
+  counts = "{rows.size - differing - skipped} agree, {differing} differ, {skipped} not compared"
+  match comparison.outcome(rows) {
+    :agreed => "The two calculations agree within rounding: {counts}."
+    :disagreed => "The two calculations DISAGREE: {counts}."
+    :unfinished => "UNFINISHED, as the old module reached --time-limit: {counts}."
+  }
+}
+
+// `dam` is the female whose matches were compared, or none for the herd's own coefficients.
+pub fn compared(herd: Pedigree, dam: Size?, rows: [Row]) -> Text {
+  if rows.is_empty() { return "There's no mating to compare.\n" }
+  title: Text = if dam is some(at) { "{label_at(herd, at)} with" } else { "Animal" }
+  var cells: List<List<Text>> = [[title, "New coefficient", "Old coefficient"]]
+  for row in rows {
+    cells.push([
+      label_at(herd, row.subject),
+      row.new_figure.to_fixed(13),
+      if row.old_figure is some(old_figure) { old_figure.to_fixed(13) } else { "-" },
+      outcome_text(row.outcome())
+        + if dam is some(at) { doubt(ranking.evidence_for(herd, row.subject, at)) } else { "" },
+    ])
+  }
+
+  note = "These count only recorded ancestors, so a 0 doesn't mean that a match is safe."
+  "{note}\n\n{unicode.format_table(cells, [])}\n{conclusion(rows)}\n"
 }

@@ -44,3 +44,21 @@ expect not_found(NotFound { asked: "Star", sex: :female, namesakes: [female("a")
 
 expect relation(0, :male) == "himself" and relation(0, :female) == "herself"
 expect relation(1, :female) == "dam"
+
+test "a disagreement is shown, even if the comparison didn't finish" {
+  herd = Pedigree.check([female("a"), female("b")])
+  rows = [
+    Row { subject: 0, new_figure: 0.25, old_figure: 0.5 },
+    Row { subject: 1, new_figure: 0.0, old_figure: none },
+  ]
+  expect compared(herd, none, rows) == """
+    These count only recorded ancestors, so a 0 doesn't mean that a match is safe.
+
+    Animal  New coefficient  Old coefficient
+    a       0.2500000000000  0.5000000000000  DIFFER
+    b       0.0000000000000  -                not compared
+
+    The two calculations DISAGREE: 0 agree, 1 differ, 1 not compared.
+
+    """
+}
