@@ -13,3 +13,9 @@ code=0
 "$PROGRAM" --records records check 2> err || code=$?
 test "$code" = 1
 grep 'link.csv: Permission denied' err
+
+# A female's id that happens to name a folder doesn't open that folder to the loader.
+code=0
+"$PROGRAM" --records records rank private 2> err || code=$?
+test "$code" = 1
+grep 'link.csv: Permission denied' err
