@@ -76,6 +76,7 @@ fn main() -> u8 {
   run(options.command, herd) catch e {
     match e {
       pedigree.NotFound(failure) => stop(2, report.not_found(failure))
+      io.Error { reason: :closed, .. } => 141  // as after `| head`, which needs no message
       io.Error(reason) => stop(2, "the output is incomplete: {reason}")
     }
   }

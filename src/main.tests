@@ -1,5 +1,5 @@
 // These run the real main and the real Rust module, on the herds in testdata/.
-import server/scenarios { CommandResult, run_command }
+import server/scenarios { CommandResult, run_command, start_command }
 
 const ranking_for_luna: [u8] = embed "../testdata/rank_luna.txt"
 
@@ -115,5 +115,13 @@ test "the herd's coefficients, or a female's matches, are compared" with scenari
     expect hers.stdout.lines()
       .any(line => line.starts_with("Ghost") and line.contains("unknown parent"))
     expect hers.stdout.ends_with("agree within rounding: 10 agree, 0 differ, 0 not compared.\n")
+  })
+}
+
+test "a reader that goes away ends the program quietly" with scenarios {
+  with_tool(() => {
+    process = start_command("-r testdata/farm rank Luna")
+    process.close_output()
+    expect process.wait_for_exit(1m) == 141 and process.stderr() == ""
   })
 }
