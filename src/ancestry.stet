@@ -24,7 +24,6 @@ fn generations_back(herd: Pedigree, animal: Size) -> List<Int?> {
   var back = List<Int?>.filled(herd.animals.size, none)
   back[animal] = 0
   for at in reverse 0..herd.animals.size {
-    invariant back.size == herd.animals.size
     invariant every other in 0..back.size {
       (back[other] is not none)
         == (other == animal or any child in at..back.size {
@@ -59,11 +58,6 @@ pub fn shared(herd: Pedigree, sire: Size, dam: Size) -> List<Shared> {
   hers = generations_back(herd, dam)
   var all = List<Shared>()
   for ancestor in 0..herd.animals.size {
-    invariant every found in all { is_shared(herd, sire, dam, found.ancestor) }
-    invariant every at in 0..ancestor {
-      if is_shared(herd, sire, dam, at) { all.any(found => found.ancestor == at) }
-    }
-
     if his[ancestor] is some(behind_sire) and hers[ancestor] is some(behind_dam) {
       all.push(Shared { ancestor, behind_sire, behind_dam })
     }

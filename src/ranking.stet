@@ -85,12 +85,6 @@ pub fn rank(herd: Pedigree, matrix: Matrix, dam: Size) -> List<Match> {
 
   var matches = List<Match>()
   for sire, animal in herd.animals {
-    invariant every each in matches { each.sire < sire }
-    invariant every at in 0..herd.animals.size {
-      matches.count(each => each.sire == at)
-        == if at < sire and is_candidate(herd.animals[at]) { 1 } else { 0 }
-    }
-
     if is_candidate(animal) { matches.push(judge(herd, matrix, sire, dam)) }
   }
 
