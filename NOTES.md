@@ -17,3 +17,19 @@
 5. The ancestors that I'm told a pair share are exactly the ones that they do share.
 6. A comparison that didn't finish is never reported as agreement.
 7. The old module can read my records folder and none of my other files, and can change nothing.
+
+## Other rules
+- Ids are compared exactly. Names are compared without regard to case, an id wins over a name, and a
+  name that two animals of that sex share is refused.
+- An id that has two rows is refused, even if the rows are the same. So is a sire who isn't male, or
+  a dam who isn't female.
+- All such mistakes are listed at once, but only one loop at a time. Loading stops at the first
+  malformed row, such as one with more or fewer cells than its header.
+- Hidden files and subfolders of the records folder aren't read. A link out of it is an error.
+- An animal counts as a shared ancestor of itself and its descendant.
+- A ranking names the three nearest shared ancestors, and counts the rest. `pair` lists them all.
+- Equal figures are ordered by verdict, then by generation, oldest first, and then by id.
+- Percentages are rounded down. A related pair shows as "under 0.01%" or "above 0%", never as 0.00%.
+- `available` only affects which males `rank` and `compare FEMALE` list.
+- `compare` leaves out animals with an unknown parent, as there's no mating to work out. If that
+  leaves nothing, it says so and exits with 0. A disagreement outranks running out of time.

@@ -16,11 +16,10 @@ data Options {
 }
 
 type Command =
-  | rank(female: Text)              // rank the available males for a female, given by id or name
-  | pair(female: Text, male: Text)  // show one match, with every ancestor that the two share
-  // check the herd's figures, or her matches', with the old module
-  | compare(female: Text?, Compare)
-  | check  // check the records
+  | rank(female: Text)               // rank the available males for a female
+  | pair(female: Text, male: Text)   // show one match, with every ancestor that the two share
+  | compare(female: Text?, Compare)  // compare the figures with the old module's
+  | check                            // check the records
 
 data Compare {
   time_limit: Duration = 10s,  // how long the old module may take
