@@ -2,7 +2,7 @@
 import cli
 import grants
 import io
-import ./comparison
+import ./comparison { are_all_births, are_all_matches }
 import ./kinship { Matrix }
 import ./old_module
 import ./pedigree { Pedigree }
@@ -32,6 +32,23 @@ Options is cli.Cli { records as "-r --records FOLDER", command as "COMMAND" }
 
 // Returns the exit code.
 fn run(command: Command, herd: Pedigree) -> u8 {
+  // A comparison covers every mating, and its report and its exit code cover every row.
+  claim if succeeds and command is :compare(female, _) {
+    any comparison.compare(_, cases, _) returned rows {
+      result == comparison.promised_exit_code(rows)
+        and any report.compared(_, dam, shown) returned text {
+          identical(shown, rows)
+            and io.printed() == text.bytes
+            and (dam is none) == (female is none)
+            and if dam is some(at) {
+              are_all_matches(cases, herd, at)
+            } else {
+              are_all_births(cases, herd)
+            }
+        }
+    }
+  }
+
   match command {
     :check => io.write_stdout(report.summary(herd))
     :rank(female) => {
@@ -66,6 +83,8 @@ fn stop(exit_code: u8, message: Str) -> u8 {
 }
 
 fn main() -> u8 {
+  claim every run(_, _) returned exit_code { result == exit_code }
+
   options = cli.read<Options>("alpaca") catch e { return cli.report(e) }
   records = old_module.load(grants.readable(options.records.path())) catch e {
     return stop(1, "can't load the records: {report.safe(e.message)}")

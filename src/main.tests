@@ -1,5 +1,8 @@
-// These run the real main and the real Rust module, on the herds in testdata/.
+// These run the real main and, unless they name a fake, the real Rust module on testdata/.
 import server/scenarios { CommandResult, run_command, start_command }
+import ./fakes { FakeOldModule }
+import ./herds
+import ./old_module { OldModule }
 
 const ranking_for_luna: [u8] = embed "../testdata/rank_luna.txt"
 
@@ -123,5 +126,81 @@ test "a reader that goes away ends the program quietly" with scenarios {
     process = start_command("-r testdata/farm rank Luna")
     process.close_output()
     expect process.wait_for_exit(1m) == 141 and process.stderr() == ""
+  })
+}
+
+// It should say [0, 0, 0.25, 0.25] for the births, and [0.25, 0.25, 0.375] for f1's matches.
+fn old_module_saying(figures: [F64]) -> FakeOldModule {
+  FakeOldModule { records: herds.sibling_line(2), figures }
+}
+
+test "a disagreement exits with 3, and is shown" with scenarios {
+  stdout = """
+    These count only recorded ancestors, so a 0 doesn't mean that a match is safe.
+
+    Animal  New coefficient  Old coefficient
+    f1      0.0000000000000  0.0000000000000  agree
+    m1      0.0000000000000  0.0000000000000  agree
+    f2      0.2500000000000  0.2500000000000  agree
+    m2      0.2500000000000  0.2500000000100  DIFFER
+
+    The two calculations DISAGREE: 3 agree, 1 differ, 0 not compared.
+
+    """
+  with OldModule = old_module_saying([0.0, 0.0, 0.25, 0.25000000001]) {
+    with_tool(() => {
+      expect run_command("-r herd compare") == CommandResult { exit_code: 3, stdout }
+    })
+  }
+}
+
+fn expect_comparison(command: Str, figures: [F64], exit_code: Int, conclusion: Str) {
+  with OldModule = old_module_saying(figures) {
+    with_tool(() => {
+      ran = run_command("-r herd {command}")
+      expect ran.exit_code == exit_code and ran.stdout.lines().last() == conclusion
+    })
+  }
+}
+
+test "a female's matches exit with 3 if one differs" with scenarios {
+  conclusion = "The two calculations DISAGREE: 2 agree, 1 differ, 0 not compared."
+  expect_comparison("compare f1", [0.25, 0.0, 0.375], 3, conclusion)
+}
+
+test "a comparison that runs out of time exits with 4, however far it got" with scenarios {
+  done = each(0..4)
+  counts = "{done} agree, 0 differ, {4 - done} not compared"
+  conclusion = "UNFINISHED, as the old module reached --time-limit: {counts}."
+  expect_comparison("compare", [0.0, 0.0, 0.25].first_items(done), 4, conclusion)
+}
+
+test "a disagreement outranks running out of time" with scenarios {
+  conclusion = "The two calculations DISAGREE: 0 agree, 1 differ, 3 not compared."
+  expect_comparison("compare", [0.5], 3, conclusion)
+}
+
+test "a herd with no birth to compare isn't said to agree" with scenarios {
+  with OldModule = FakeOldModule { records: [herds.male("a"), herds.female("b", "a")] } {
+    with_tool(() => {
+      expect run_command("-r herd compare")
+        == CommandResult { stdout: "There's no mating to compare.\n" }
+    })
+  }
+}
+
+test "a loader that gives no answer isn't taken for an empty herd" with scenarios {
+  stderr = "alpaca: can't load the records: the loader gave no answer\n"
+  OldModule.load.answer_next(each(:timed_out, :canceled, :malformed))
+  with_tool(() => {
+    expect run_command("-r testdata/farm check") == CommandResult { exit_code: 1, stderr }
+  })
+}
+
+test "a wrong command exits with 2" with scenarios {
+  with_tool(() => {
+    for arguments in ["check", "-r testdata/farm", "-r testdata/farm compare Orion"] {
+      expect run_command(arguments) is CommandResult { exit_code: 2, stdout: "", .. }
+    }
   })
 }

@@ -1,3 +1,4 @@
+import sim
 import ./herds
 
 test "every file in the folder is loaded" {
@@ -55,4 +56,12 @@ fn sibling_mating(generation: Int) -> Mating {
 test "the old module gives Wright's series for repeated brother-sister mating" {
   expect inbreeding(herds.sibling_line(5), [0, 1, 2, 3, 4, 5].map(sibling_mating), 1m)
     == [0.0, 0.25, 0.375, 0.5, 0.59375, 0.671875]
+}
+
+test "an old module that breaks off in good time isn't taken to have finished" {
+  sim.allow_panics(1)
+  OldModule.inbreeding.answer_next(each(:ok, :malformed))
+  expect tasks.isolated(
+    () => inbreeding(herds.sibling_line(0), [sibling_mating(0)], 1m)
+  ) fails tasks.StopReport { .. }
 }
