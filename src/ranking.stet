@@ -1,6 +1,6 @@
 // Judges each match, and puts them in order.
 import ./ancestry { full_record, has_full_generations, is_shared, places_filled }
-import ./kinship { Coefficient, Matrix }
+import ./kinship { Coefficient, Matrix, textbook }
 import ./pedigree { Animal, Pedigree }
 
 // How far a match's coefficient can be trusted, from best to worst. An unknown ancestor adds
@@ -41,9 +41,28 @@ pub spec fn is_honest(judged: Match, herd: Pedigree, dam: Int) -> Bool {
     }
 }
 
+// The verdict that README.md promises: VERY CLOSE from 12.5%, and CLOSE from 6.25%.
+pub spec fn promised_verdict(herd: Pedigree, sire: Int, dam: Int) -> Verdict {
+  inbreeding = textbook(herd, sire, dam)
+  if inbreeding * 10_000 >= 1250 * kinship.one { return :very_close }
+  if inbreeding * 10_000 >= 625 * kinship.one { return :close }
+  if any at in 0..herd.animals.size { is_shared(herd, sire, dam, at) } { return :related }
+  if has_full_generations(herd, sire, 3) and has_full_generations(herd, dam, 3) {
+    :unrelated
+  } else {
+    :cannot_tell
+  }
+}
+
+pub spec fn is_right(judged: Match, herd: Pedigree, dam: Int) -> Bool {
+  is_honest(judged, herd, dam)
+    and judged.inbreeding == textbook(herd, judged.sire, dam)
+    and judged.verdict == promised_verdict(herd, judged.sire, dam)
+}
+
 pub fn judge(herd: Pedigree, matrix: Matrix, sire: Size, dam: Size) -> Match {
-  claim result.sire == sire and result.inbreeding == matrix.between(sire, dam)
-  claim is_honest(result, herd, dam)
+  proved require matrix.is_for(herd)
+  claim result.sire == sire and is_right(result, herd, dam)
 
   inbreeding = matrix.between(sire, dam)
   evidence = evidence_for(herd, sire, dam)
@@ -56,6 +75,7 @@ pub fn is_candidate(animal: Animal) -> Bool {
 }
 
 pub fn rank(herd: Pedigree, matrix: Matrix, dam: Size) -> List<Match> {
+  proved require matrix.is_for(herd)
   claim every each in result { each.sire < herd.animals.size }
   claim every at in 0..herd.animals.size {
     record = herd.animals[at].record
@@ -63,10 +83,7 @@ pub fn rank(herd: Pedigree, matrix: Matrix, dam: Size) -> List<Match> {
       == if record.sex is :male and record.is_available { 1 } else { 0 }
   }
 
-  claim every each in result {
-    is_honest(each, herd, dam) and each.inbreeding == matrix.between(each.sire, dam)
-  }
-
+  claim every each in result { is_right(each, herd, dam) }
   claim every i in 0..result.size {
     every j in i..result.size {
       Int(result[i].evidence) <= Int(result[j].evidence)

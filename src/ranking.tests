@@ -51,3 +51,27 @@ test "an ancestor too distant to register still makes a pair related" {
 }
 
 expect verdicts([female("alone")], "alone") == []
+
+test "CLOSE starts at exactly 6.25%, and VERY CLOSE at exactly 12.5%" {
+  evidence = each(Evidence.all)
+  edges = [(1 << 56) - 1, 1 << 56, (1 << 57) - 1, 1 << 57]
+  expect edges.map(inbreeding => verdict_for(inbreeding, true, evidence))
+    == [:related, :close, :close, :very_close]
+}
+
+// The verdict on s for f1, whose dam is f2, and so on. He's the sire of those from `first` to
+// `last`, and being the sire of the nth adds 2^-(n + 1).
+fn verdict_on_forefather(first: Int, last: Int) -> Verdict {
+  var records: List<Record> = [male("s"), female("f{last + 1}")]
+  for n in 1..first { records.push(female("f{n}", none, "f{n + 1}")) }
+  for n in first..=last { records.push(female("f{n}", "s", "f{n + 1}")) }
+  herd = Pedigree.check(records)
+  judge(herd, Matrix.of(herd), position(herd, "s"), position(herd, "f1")).verdict
+}
+
+test verdict_on_forefather {
+  4, 30 => :related     // just under 6.25%
+  3, 3  => :close       // 6.25%
+  3, 30 => :close       // just under 12.5%
+  2, 2  => :very_close  // 12.5%
+}
