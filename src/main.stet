@@ -83,6 +83,10 @@ fn stop(exit_code: u8, message: Str) -> u8 {
 }
 
 fn main() -> u8 {
+  claim before run(_, herd) {
+    any old_module.load(_) returned records { herd.is_of(records) }
+  }
+
   claim every run(_, _) returned exit_code { result == exit_code }
 
   options = cli.read<Options>("alpaca") catch e { return cli.report(e) }

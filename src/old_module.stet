@@ -37,6 +37,10 @@ pub port OldModule {
 pub data LoadError { message: Text }
 
 pub fn load(folder: grants.Readable) -> List<Record> {
+  claim if succeeds {
+    any OldModule.load(_) returned answer { answer is :ok(records) and records == result }
+  }
+
   match take OldModule.load(folder) {
     :ok(records) => records
     :failed(error) => fail LoadError { message: error.message }

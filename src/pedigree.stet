@@ -11,6 +11,26 @@ pub type Pedigree { pub readonly animals: List<Animal> }
   where every at in 0..animals.size {
     comes_before(animals[at].sire, at) and comes_before(animals[at].dam, at)
   }
+  // Each animal's parents are the ones that its record names, and an id names only one animal.
+  claim every animal in @animals { has_named_parents(animal, @animals) }
+  claim have_different_ids(@animals.map(animal => animal.record))
+
+spec fn has_named_parents(animal: Animal, animals: [Animal]) -> Bool {
+  is_named(animal.sire, animal.record.sire, animals)
+    and is_named(animal.dam, animal.record.dam, animals)
+}
+
+spec fn have_different_ids(records: [Record]) -> Bool {
+  every i in 0..records.size {
+    every j in 0..i { records[i].id != records[j].id }
+  }
+}
+
+// A parent is unknown exactly when the record leaves it blank.
+spec fn is_named(parent: Int?, id: Text?, animals: [Animal]) -> Bool {
+  at = parent else return id is none
+  0 <= at < animals.size and id == animals[at].record.id
+}
 
 fn comes_before(parent: Size?, child: Int) -> Bool {
   if parent is some(at) { at < child } else { true }
@@ -32,11 +52,21 @@ pub type Problem =
 
 pub data Refused { problems: List<Problem> }
 
+// The pedigree has one animal for each of these records, and no other.
+pub spec fn Pedigree.is_of(self, records: [Record]) -> Bool {
+  is_permutation(@animals.map(animal => animal.record), records)
+}
+
 pub fn Pedigree.check(records: [Record]) -> Pedigree {
+  claim if succeeds { result.is_of(records) }
+
   // Sorting first makes the result the same for any order of the records.
   sorted = records.sorted_by(record => record.id[..])
   var problems = List<Problem>(), sexes = Map<Text, Sex>()
   for at, record in sorted {
+    invariant every earlier in sorted[..at] { sexes.has(earlier.id) }
+    invariant if problems.is_empty() { have_different_ids(sorted[..at]) }
+
     if sexes.has(record.id) { problems.push(:duplicate(sorted[at - 1], record)) }
     sexes[record.id] = record.sex
   }
@@ -78,6 +108,9 @@ fn links_around(cycle: [Text], links: [Link]) -> List<Link> {
 
 // An animal's generation is one more than its later parent's, since the two may differ.
 fn by_generation(records: [Record], parents_first: [Text]) -> Pedigree {
+  proved require have_different_ids(records)
+  claim result.is_of(records)
+
   by_id = Map.of(records, record => (record.id, record))
   var generations = Map<Text, Size>()
   for id in parents_first {
@@ -86,7 +119,15 @@ fn by_generation(records: [Record], parents_first: [Text]) -> Pedigree {
   }
 
   var animals = List<Animal>(), positions = Map<Text, Size>()
-  for at, record in records.sorted_by(record => generations[record.id]) {
+  oldest_first = records.sorted_by(record => generations[record.id])
+  for at, record in oldest_first {
+    invariant animals.map(animal => animal.record) == oldest_first[..at]
+    invariant every id, position in positions {
+      position < animals.size and animals[position].record.id == id
+    }
+
+    invariant every animal in animals { has_named_parents(animal, animals) }
+
     sire = record.sire.map(id => positions[id])
     dam = record.dam.map(id => positions[id])
     animals.push(Animal { record, sire, dam, generation: generations[record.id] })

@@ -93,9 +93,10 @@ pub fn rank(herd: Pedigree, matrix: Matrix, dam: Size) -> List<Match> {
     }
   }
 
-  // The harm: a male with an unknown parent passes for a safe match.
+  // The harm: a male whose record leaves a parent blank passes for a safe match.
   claim every each in result {
-    if herd.animals[each.sire].sire is none or herd.animals[each.sire].dam is none {
+    record = herd.animals[each.sire].record
+    if record.sire is none or record.dam is none {
       each.verdict is not :unrelated and each.evidence is :unknown_parent
     }
   }
