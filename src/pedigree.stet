@@ -1,4 +1,6 @@
 // Checks that the records make sense together, and puts the animals in order of generation.
+part proofs/pedigree
+
 import graph
 import unicode
 import ./old_module { Record, Sex }
@@ -55,6 +57,24 @@ pub data Refused { problems: List<Problem> }
 // The pedigree has one animal for each of these records, and no other.
 pub spec fn Pedigree.is_of(self, records: [Record]) -> Bool {
   is_permutation(@animals.map(animal => animal.record), records)
+}
+
+spec fn names_as_parent(child: Record, parent: Record) -> Bool {
+  child.sire == parent.id or child.dam == parent.id
+}
+
+// Each of these records names the next as its sire or its dam.
+spec fn is_line_of_descent(line: [Record], records: [Record]) -> Bool {
+  every record in line { records.has(record) }
+    and every at in 1..line.size { names_as_parent(line[at - 1], line[at]) }
+}
+
+// The harm: records pass the check though they list an animal as its own ancestor.
+pub proof fn no_loop_passes(records: [Record], line: [Record]) {
+  require line.size >= 2, is_line_of_descent(line, records)
+  claim if Pedigree.check(records) returns _ { line[0].id != line[line.size - 1].id }
+
+  if Pedigree.check(records) returns herd { ancestors_come_first(herd, records, line) }
 }
 
 pub fn Pedigree.check(records: [Record]) -> Pedigree {

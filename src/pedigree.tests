@@ -57,6 +57,22 @@ test "a changed parent is refused exactly when it makes a loop, which is shown" 
   }
 }
 
+test "a loop of any length is shown whole, without the animals that only descend from it" {
+  length = each(1, 2, 3, 300)
+  ring = List.filled_by(length, n => male("r{n}", "r{(n + 1) % length}", "dam"))
+  records = [female("cria", "r0"), female("dam")] + ring
+  [:own_ancestor(links)] = problems(records) else panic("the loop wasn't found")
+  expect links.map(link => link.child.id).sorted() == ring.map(record => record.id).sorted()
+  expect problems(records.reversed()) == problems(records)
+}
+
+test "an id with two rows is refused, even if they're the same" (seed: u64, size: HerdSize) {
+  records = herds.random_herd(seed, size)
+  for record in records {
+    expect problems(records + [record]) == [:duplicate(record, record)]
+  }
+}
+
 test "a loop comes first, even among other problems" {
   expect problems([female("a", "a")]) is [:own_ancestor([_]), :wrong_sex(_)]
   expect problems([male("a"), male("a", "b"), male("b", "a", "x")])
