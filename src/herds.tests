@@ -1,6 +1,6 @@
 // Made-up herds for the other modules' tests.
 import random
-import ./old_module { Record }
+import ./old_module { Record, Sex }
 import ./pedigree { Pedigree }
 
 pub fn male(id: Str, take sire: Text? = none, take dam: Text? = none) -> Record {
@@ -20,6 +20,22 @@ pub fn sibling_line(generations: Int) -> List<Record> {
   }
 
   records
+}
+
+// One animal and its 14 ancestors, numbered as in a pedigree chart: the parents of 1 are 2 and 3,
+// and those of n are 2n and 2n + 1. The ancestor numbered `gap` is left blank in its child's
+// record. The great-grandparents are all by `patriarch`, and no ancestor is available.
+pub fn family_tree(prefix: Str, sex: Sex, gap: Int?, patriarch: Text?) -> List<Record> {
+  List.filled_by(15, at => {
+    n = at + 1
+    Record {
+      id: "{prefix}{n}",
+      sex: if n == 1 { sex } else if n % 2 == 0 { :male } else { :female },
+      sire: if n >= 8 { patriarch } else if gap == 2 * n { none } else { "{prefix}{2 * n}" },
+      dam: if n >= 8 or gap == 2 * n + 1 { none } else { "{prefix}{2 * n + 1}" },
+      is_available: n == 1,
+    }
+  })
 }
 
 pub type HerdSize = Int where 2 <= it <= 32

@@ -32,6 +32,24 @@ Options is cli.Cli { records as "-r --records FOLDER", command as "COMMAND" }
 
 // Returns the exit code.
 fn run(command: Command, herd: Pedigree) -> u8 {
+  // What's printed is the report on the animals that were asked for, with nothing left out.
+  claim if succeeds and command is :rank(female) {
+    any report.ranked(_, dam, matches) returned text {
+      io.printed() == text.bytes
+        and dam == herd.find(female, :female)
+        and any ranking.rank(_, _, ranked_for) returned all { ranked_for == dam and all == matches }
+    }
+  }
+
+  claim if succeeds and command is :pair(female, male) {
+    any report.pair(_, dam, judged) returned text {
+      io.printed() == text.bytes
+        and dam == herd.find(female, :female)
+        and judged.sire == herd.find(male, :male)
+        and ranking.is_right(judged, herd, dam)
+    }
+  }
+
   // A comparison covers every mating, and its report and its exit code cover every row.
   claim if succeeds and command is :compare(female, _) {
     any comparison.compare(_, cases, _) returned rows {

@@ -71,6 +71,11 @@ table heading(evidence: Evidence) -> Str {
 
 // Only a match that's judged unrelated shows as 0.00%. Rounding down keeps "at least" true.
 fn figure(judged: Match) -> Text {
+  // A doubtful match never gets a bare figure.
+  claim if judged.evidence is not :full {
+    result == "unknown" or result == "above 0%" or result.starts_with("at least ")
+  }
+
   if judged.verdict is :cannot_tell { return "unknown" }
   hundredths = judged.inbreeding.mul_div(10_000, kinship.one, :floor) else panic("it's at most 1")
   if hundredths == 0 and judged.verdict is not :unrelated {
@@ -135,6 +140,9 @@ table caution(evidence: Evidence) -> Str {
   :unknown_parent => "He has an unknown parent, and may be her close relative.\n"
 }
 
+claim caution(:thin).contains("may be higher")
+claim caution(:unknown_parent).contains("may be her close relative")
+
 fn relation(generations_back: Int, sex: Sex) -> Text {
   parent = if sex is :male { "sire" } else { "dam" }
   match generations_back {
@@ -163,12 +171,16 @@ fn shared_table(herd: Pedigree, sire: Size, dam: Size) -> Text {
 }
 
 pub fn pair(herd: Pedigree, dam: Size, judged: Match) -> Text {
+  claim result.contains(caution(judged.evidence))
+
   sire = judged.sire
   var text = "A cria of {label_at(herd, dam)} by {label_at(herd, sire)}\n"
   if not herd.animals[sire].record.is_available { text.add("He's listed as not available.\n") }
   text.add("Inbreeding: {figure(judged)}\nVerdict: {verdict_text(judged.verdict)}\n")
   text.add("Ancestry: hers {known_ancestors(herd, dam)}, his {known_ancestors(herd, sire)}\n")
+  spec caution_at = text.size
   text.add("{caution(judged.evidence)}\n{shared_table(herd, sire, dam)}")
+  prove appears_at(text.bytes, caution(judged.evidence).bytes, caution_at)
   text
 }
 
