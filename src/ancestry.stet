@@ -54,6 +54,11 @@ pub fn shared(herd: Pedigree, sire: Size, dam: Size) -> List<Shared> {
     if is_shared(herd, sire, dam, at) { result.any(found => found.ancestor == at) }
   }
 
+  // None is listed twice.
+  claim every i in 0..result.size {
+    every j in 0..i { result[j].ancestor < result[i].ancestor }
+  }
+
   his = generations_back(herd, sire)
   hers = generations_back(herd, dam)
   var all = List<Shared>()
@@ -67,6 +72,8 @@ pub fn shared(herd: Pedigree, sire: Size, dam: Size) -> List<Shared> {
 }
 
 pub fn nearest_first(all: [Shared]) -> List<Shared> {
+  claim is_permutation(result, all)
+
   all.sorted_by(found => found.behind_sire + found.behind_dam)
 }
 

@@ -1,5 +1,6 @@
 import ./herds { HerdSize, female, male }
 import ./kinship { Coefficient, Matrix }
+import ./model
 
 fn ranking_text(records: [Record], dam_id: Str) -> Text {
   herd = Pedigree.check(records)
@@ -23,6 +24,28 @@ test "a male with an unknown parent is never shown as a safe match" (seed: u64, 
       expect row.contains("CAN'T TELL") or row.contains("at least")
       expect not row.contains("unrelated") and not row.contains(" 0.00%")
     }
+  }
+}
+
+fn squeezed(text: Str) -> List<Text> { text.lines().map(line => line.words().list().join(" ")) }
+
+// The two outsiders are well recorded, which few animals in a random herd are.
+test "rank and pair print what a plain model does" (seed: u64, size: HerdSize, choice: u8) {
+  set_time_limit(120s)
+  records = herds.random_herd(seed, size)
+    + herds.family_tree("his", :male, none, none)
+    + herds.family_tree("her", :female, none, none)
+  herd = Pedigree.check(records)
+  matrix = Matrix.of(herd)
+  dams = records.filter(record => record.sex is :female and record.is_available)
+  dam_id = dams[Int(choice) % dams.size].id
+  expect squeezed(ranking_text(records, dam_id)) == model.rank(records, dam_id)
+
+  dam = herds.position(herd, dam_id)
+  for sire, animal in herd.animals {
+    if animal.record.sex is :female { continue }
+    expect squeezed(pair(herd, dam, ranking.judge(herd, matrix, sire, dam)))
+      == model.pair(records, animal.record.id, dam_id)
   }
 }
 
