@@ -25,7 +25,8 @@
   a dam who isn't female.
 - All such mistakes are listed at once, but only one loop at a time. Loading stops at the first
   malformed row, such as one with more or fewer cells than its header.
-- Hidden files and subfolders of the records folder aren't read. A link out of it is an error.
+- Hidden files and subfolders of the records folder aren't read, whatever their names. A link out of
+  it is an error, and so is a `.csv` that isn't a file, such as a named pipe.
 - An animal counts as a shared ancestor of itself and its descendant.
 - A ranking names the three nearest shared ancestors, and counts the rest. `pair` lists them all.
 - Equal figures are ordered by verdict, then by generation, oldest first, and then by id.

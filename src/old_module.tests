@@ -25,6 +25,11 @@ test "a spreadsheet's export is read" {
   ]
 }
 
+// Each file has an animal of its own, and one of the subfolders is named like a CSV file.
+test "hidden files, subfolders and other kinds of file aren't read" {
+  expect load(grants.readable("testdata/clutter")).map(record => record.id) == ["listed"]
+}
+
 fn refusal(folder: grants.Readable) -> Text {
   _ = load(folder) catch e { return e.message }
   "loaded"
@@ -40,6 +45,12 @@ test "a malformed file is refused, with the line" {
     == "herd.csv:3: expected 4 cells, but found 3"
   expect refusal(grants.readable("testdata/bad_available"))
     == "herd.csv:2: available must be yes, no or blank, not 'sold'"
+  expect refusal(grants.readable("testdata/long_row"))
+    == "herd.csv:2: expected 4 cells, but found 5"
+  expect refusal(grants.readable("testdata/two_sire_columns"))
+    == "herd.csv:1: there are two sire columns"
+  expect refusal(grants.readable("testdata/no_header")) == "herd.csv: it has no header row"
+  expect refusal(grants.readable("testdata/latin1")) == "herd.csv: it isn't UTF-8 text"
 }
 
 test "the old module gives the textbook figures for relatives" {

@@ -26,9 +26,11 @@ pub fn load(folder: &Path) -> Result<Vec<Animal>, String> {
     let unreadable = |error| format!("{}: {error}", folder.display());
     let mut names = Vec::new();
     for entry in fs::read_dir(folder).map_err(unreadable)? {
-        let name = entry.map_err(unreadable)?.file_name();
+        let entry = entry.map_err(unreadable)?;
+        let is_subfolder = entry.file_type().map_err(unreadable)?.is_dir();
+        let name = entry.file_name();
         let lower = name.to_string_lossy().to_lowercase();
-        if lower.ends_with(".csv") && !lower.starts_with('.') {
+        if lower.ends_with(".csv") && !lower.starts_with('.') && !is_subfolder {
             names.push(name);
         }
     }

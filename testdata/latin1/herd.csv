@@ -1,0 +1,2 @@
+id,sex,sire,dam
+Ñusta,F,,
