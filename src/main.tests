@@ -175,6 +175,17 @@ test "a comparison that runs out of time exits with 4, however far it got" with 
   expect_comparison("compare", [0.0, 0.0, 0.25].first_items(done), 4, conclusion)
 }
 
+test "the old module gets ten seconds, or what --time-limit says" with scenarios {
+  (option, limit) = each(("", 10s), ("--time-limit 90s", 90s))
+  with OldModule = old_module_saying([]) {
+    with_tool(() => {
+      started = Clock.monotonic()
+      expect run_command("-r herd compare {option}").exit_code == 4
+      expect (Clock.monotonic() - started).seconds() == limit.seconds()
+    })
+  }
+}
+
 test "a disagreement outranks running out of time" with scenarios {
   conclusion = "The two calculations DISAGREE: 0 agree, 1 differ, 3 not compared."
   expect_comparison("compare", [0.5], 3, conclusion)

@@ -88,7 +88,9 @@ pub fn rank(herd: Pedigree, matrix: Matrix, dam: Size) -> List<Match> {
     every j in i..result.size {
       Int(result[i].evidence) <= Int(result[j].evidence)
         and if result[i].evidence == result[j].evidence {
-          result[i].inbreeding <= result[j].inbreeding
+          result[i].inbreeding < result[j].inbreeding
+            or (result[i].inbreeding == result[j].inbreeding
+              and Int(result[i].verdict) <= Int(result[j].verdict))
         }
     }
   }

@@ -49,12 +49,24 @@ test "rank and pair print what a plain model does" (seed: u64, size: HerdSize, c
   }
 }
 
+test "pair lists every shared ancestor, however many there are" {
+  herd = Pedigree.check(herds.sibling_line(600))
+  dam = herds.position(herd, "f600")
+  judged = ranking.judge(herd, Matrix.of(herd), herds.position(herd, "m600"), dam)
+  (_, listed) = pair(herd, dam, judged).cut_text("To him\n")
+  expect (listed else "").lines().map(line => Text(line.cut(' ').0)).sorted()
+    == herds.sibling_line(599).map(record => record.id).sorted()
+}
+
 fn related_figure(inbreeding: Coefficient, evidence: Evidence) -> Text {
   figure(Match { sire: 0, inbreeding, evidence, verdict: :related })
 }
 
-expect related_figure(each(0, 1), :full) == "under 0.01%"
-expect related_figure(each(0, 1), each(:thin, :unknown_parent)) == "above 0%"
+const under_a_hundredth = kinship.one / 10_000
+
+expect related_figure(each(0, 1, under_a_hundredth), :full) == "under 0.01%"
+expect related_figure(each(0, 1, under_a_hundredth), each(:thin, :unknown_parent)) == "above 0%"
+expect related_figure(under_a_hundredth + 1, :full) == "0.01%"
 expect related_figure(kinship.one / 16 - 1, :thin) == "at least 6.24%"
 expect related_figure(kinship.one, :full) == "100.00%"
 
