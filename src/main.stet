@@ -57,7 +57,7 @@ fn run(command: Command, herd: Pedigree) -> u8 {
         and any report.compared(_, dam, shown) returned text {
           identical(shown, rows)
             and io.printed() == text.bytes
-            and (dam is none) == (female is none)
+            and dam == female.map(asked => herd.find(asked, :female))
             and if dam is some(at) {
               are_all_matches(cases, herd, at)
             } else {
