@@ -1,5 +1,5 @@
 // The kinship matrix. Two animals' kinship is the inbreeding coefficient of a cria of theirs.
-import ./pedigree { Animal, Pedigree }
+import ./pedigree { Pedigree }
 
 // Coefficients are whole numbers of 2^-60ths. The method only adds and halves, so they're exact for
 // about 30 generations, and equal matings tie exactly.
@@ -43,16 +43,21 @@ pub fn Matrix.of(herd: Pedigree) -> Matrix {
   claim result.is_for(herd)
 
   var rows = List<List<Coefficient>>()
-  for at, animal in herd.animals {
+  for at in 0..herd.animals.size {
     invariant rows.size == at and are_right(rows, herd)
 
-    rows.push(next_row(rows, animal))
+    rows.push(next_row(rows, herd))
   }
 
   Matrix { rows }
 }
 
-fn next_row(rows: [List<Coefficient>], animal: Animal) -> List<Coefficient> {
+fn next_row(rows: [List<Coefficient>], herd: Pedigree) -> List<Coefficient> {
+  proved require rows.size < herd.animals.size and are_right(rows, herd)
+  claim result.size == rows.size + 1
+  claim every other in 0..=rows.size { result[other] == textbook(herd, rows.size, other) }
+
+  animal = herd.animals[rows.size]
   var row = List<Coefficient>()
   row.reserve(rows.size + 1)
   for other in 0..rows.size {

@@ -57,11 +57,12 @@ fn run(command: Command, herd: Pedigree) -> u8 {
         and any report.compared(_, dam, shown) returned text {
           identical(shown, rows)
             and io.printed() == text.bytes
-            and dam == female.map(asked => herd.find(asked, :female))
-            and if dam is some(at) {
-              are_all_matches(cases, herd, at)
+            and if female is some(asked) {
+              dam is some(at)
+                and at == herd.find(asked, :female)
+                and are_all_matches(cases, herd, at)
             } else {
-              are_all_births(cases, herd)
+              dam is none and are_all_births(cases, herd)
             }
         }
     }
