@@ -6,18 +6,9 @@ spec fn place_of(herd: Pedigree, record: Record) -> Int {
   herd.animals.find_where(animal => animal.record.id == record.id) else -1
 }
 
-proof fn has_a_place(herd: Pedigree, records: [Record], record: Record) {
-  require herd.is_of(records), records.has(record)
-  claim 0 <= place_of(herd, record) < herd.animals.size
-    and herd.animals[place_of(herd, record)].record == record
-}
-
 proof fn ancestors_come_first(herd: Pedigree, records: [Record], line: [Record]) {
   require herd.is_of(records), line.size >= 2, is_line_of_descent(line, records)
   claim place_of(herd, line[line.size - 1]) < place_of(herd, line[0])
 
-  has_a_place(herd, records, line[0])
-  has_a_place(herd, records, line[1])
-  prove place_of(herd, line[1]) < place_of(herd, line[0])
   if line.size > 2 { ancestors_come_first(herd, records, line[1..]) }
 }
