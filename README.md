@@ -49,21 +49,48 @@ great-grandparents.
 A match is CLOSE from 6.25%, as for first cousins, and VERY CLOSE from 12.5%, as for half-siblings.
 
 ## What's proved
-Given a checked pedigree:
-- A male with an unknown parent is never judged unrelated, and comes after all males whose parents
-  are known. A match is only judged unrelated if both sides have three full generations and share no
-  ancestor.
-- The ranking has each available male once, and no other animal. Within a group, a lower figure
-  comes first.
-- Every entry of the matrix equals the textbook recursion for kinship, with each halving rounded
-  down to a multiple of 2^-60.
-- The search for a pair's shared ancestors finds all of them, and no other animal.
-- A comparison only counts as agreement if every row has an old figure within 10^-12 of the new one.
+The proofs start from the records that the Rust loader returns, and cover runs that don't panic.
 
-**Checked on every run:** parents come before their children in the pedigree, so no figure is ever
-worked out from a loop.
+- **The pedigree.** Every command works from one animal for each record, with the parents that the
+  record names. Records that repeat an id, name a parent who has no row, or list an animal as its own
+  ancestor never pass the check. That sound records do pass, and what's shown for the others, is only
+  tested.
+- **The figures.** Every entry of the matrix equals the textbook recursion for kinship, with each
+  halving rounded down to a multiple of 2^-60. Turning that into a percentage or a decimal is only
+  tested.
+- **Unknown parents.** A male whose record leaves a parent blank is never judged unrelated, and is
+  ranked after all males whose parents are known. A match is judged unrelated only if both sides have
+  three full generations and share no ancestor.
+- **The verdicts.** Each match gets the group and the verdict that are described above, with CLOSE
+  from exactly 6.25% and VERY CLOSE from exactly 12.5%.
+- **The ranking** has each available male once, and no other animal. Within a group, a lower figure
+  comes first, and equal figures go by verdict. Breaking further ties is only tested.
+- **Shared ancestors.** The search finds each of a pair's once, and no other animal. How far back
+  each one is, and listing them, is only tested.
+- **The comparison** has a row for every birth with two known parents, or for every available male.
+  Once it's printed, the exit code is 3 if any old figure isn't within 10^-12 of the new one,
+  otherwise 4 if any is missing, and otherwise 0. Passing matings and answers to and from the old
+  module is only tested.
+- **The output.** `rank`, `pair` and `compare` hand those results whole to the code that words them,
+  and print all that it returns. For thin ancestry or an unknown parent, `pair` includes its warning,
+  and the wording of a figure is "unknown", "above 0%" or "at least …". The rest of the wording is
+  only tested, including that a table shows every row. So is finding an animal by its id or name.
 
-**Only tested:** all of the Rust code and its sandbox; that the pedigree matches the records in any
-order; finding and showing a loop; that the two calculations agree, on random herds with overlapping
-generations; the CLOSE thresholds; how far back an ancestor is; and everything about how results are
-printed.
+## What's checked as it runs
+- Parents come before their children in the pedigree. The proofs about loops and figures rely on it.
+- An old module that stops before its time limit must have answered every mating, or the program
+  panics.
+- The kernel's sandbox lets the old module read the records folder and the system's own programs and
+  libraries, such as /usr, and change nothing. The build refuses code that would give it a writable
+  folder or the network, or take it out of the sandbox.
+
+## What's only tested
+Besides what's named above:
+- All of the Rust code, including which files it reads.
+- That the two calculations agree, and that the order of the records makes no difference, on random
+  herds with overlapping generations.
+- All that `rank` and `pair` print, against a plain model on random herds, and each command's warning
+  for a gap at any of the 14 places on either side.
+- The time limit, and that `compare` and `rank` show every row for a herd of 12,000.
+- The sandbox. test/read_only.sh builds the program around a loader that tries to write, remove,
+  rename and read elsewhere.
