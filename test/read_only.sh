@@ -7,7 +7,7 @@ project=$(dirname "$0")/..
 vandal=$project/testdata/vandal/vandal.rs
 
 mkdir copy
-for part in package.stet Cargo.toml Cargo.lock herdbook proofs src; do
+for part in package.stet Cargo.toml Cargo.lock herdbook src; do
   cp -R "$project/$part" copy/
 done
 
