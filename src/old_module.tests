@@ -53,6 +53,11 @@ test "a malformed file is refused, with the line" {
   expect refusal(grants.readable("testdata/latin1")) == "herd.csv: it isn't UTF-8 text"
 }
 
+test "a quote that's left open isn't closed by one in another animal's row" {
+  expect refusal(grants.readable("testdata/stray_quote")) == "herd.csv:5: a quote isn't closed"
+  expect refusal(grants.readable("testdata/ditto_marks")) == "herd.csv:3: a quote isn't closed"
+}
+
 test "the old module gives the textbook figures for relatives" {
   // Luna with an outsider, her aunt's son, her half-brother, her brother and her father.
   matings = ["R15", "H20", "H19", "H17", "H13"].map(sire => Mating { sire, dam: "H16" })
