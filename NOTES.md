@@ -25,6 +25,8 @@
   a dam who isn't female.
 - All such mistakes are listed at once, but only one loop at a time. Loading stops at the first
   malformed row, such as one with more or fewer cells than its header.
+- A quoted cell may span lines, but is refused as an open quote if text follows its closing quote,
+  or if two of its lines are shaped like rows, with the header's number of cells and a sex in place.
 - Hidden files and subfolders of the records folder aren't read, whatever their names. A link out of
   it is an error, and so is a `.csv` that isn't a file, such as a named pipe.
 - An animal counts as a shared ancestor of itself and its descendant.

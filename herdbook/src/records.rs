@@ -57,16 +57,29 @@ fn read_text(path: &Path) -> Result<String, Box<dyn std::error::Error>> {
 }
 
 fn parse(file: &str, text: &str) -> Result<Vec<Animal>, String> {
-    let rows = csv::rows(text).map_err(|line| format!("{file}:{line}: a quote isn't closed"))?;
-    let (header, rows) = rows.split_first().ok_or(format!("{file}: it has no header row"))?;
-    let columns = Columns::find(&header.cells)
+    let open_quote = |line| format!("{file}:{line}: a quote isn't closed");
+    let rows = csv::rows(text).map_err(open_quote)?;
+    let (header, animals) = rows.split_first().ok_or(format!("{file}: it has no header row"))?;
+    let columns = Columns::find(&header.cells())
         .map_err(|problem| format!("{file}:{}: {problem}", header.line))?;
-    rows.iter()
+    if let Some(row) = rows.iter().find(|row| columns.is_several_rows(row)) {
+        return Err(open_quote(row.line));
+    }
+    animals
+        .iter()
         .map(|row| {
             let source = format!("{file}:{}", row.line);
-            columns.animal(&row.cells, &source).map_err(|problem| format!("{source}: {problem}"))
+            columns.animal(&row.cells(), &source).map_err(|problem| format!("{source}: {problem}"))
         })
         .collect()
+}
+
+fn parse_sex(cell: &str) -> Option<Sex> {
+    match cell.to_lowercase().as_str() {
+        "f" | "female" => Some(Sex::Female),
+        "m" | "male" => Some(Sex::Male),
+        _ => None,
+    }
 }
 
 /// Where each column is in one file.
@@ -81,7 +94,7 @@ struct Columns {
 }
 
 impl Columns {
-    fn find(header: &[String]) -> Result<Columns, String> {
+    fn find(header: &[&str]) -> Result<Columns, String> {
         let optional = |title: &str| {
             let mut found = (0..header.len()).filter(|&at| header[at].eq_ignore_ascii_case(title));
             match (found.next(), found.next()) {
@@ -101,20 +114,30 @@ impl Columns {
         })
     }
 
-    fn animal(&self, cells: &[String], source: &str) -> Result<Animal, String> {
+    /// Two stray quotes in one column, such as ditto marks, make one valid row of all those from
+    /// the first to the second. Unlike the lines of a long note, they're each shaped like a row.
+    fn is_several_rows(&self, row: &csv::Row) -> bool {
+        row.unquoted_readings()
+            .any(|rows| rows.iter().filter(|cells| self.is_shaped_like_a_row(cells)).count() > 1)
+    }
+
+    /// The header counts as a row.
+    fn is_shaped_like_a_row(&self, cells: &[&str]) -> bool {
+        cells.len() == self.count
+            && (parse_sex(cells[self.sex]).is_some() || cells[self.sex].eq_ignore_ascii_case("sex"))
+    }
+
+    fn animal(&self, cells: &[&str], source: &str) -> Result<Animal, String> {
         if cells.len() != self.count {
             return Err(format!("expected {} cells, but found {}", self.count, cells.len()));
         }
-        let filled = |at: usize| Some(cells[at].clone()).filter(|cell| !cell.is_empty());
-        let available = self.available.map_or("", |at| &cells[at]);
+        let filled = |at: usize| Some(cells[at].to_string()).filter(|cell| !cell.is_empty());
+        let available = self.available.map_or("", |at| cells[at]);
         Ok(Animal {
             id: filled(self.id).ok_or("the id is blank")?,
             name: self.name.and_then(filled).unwrap_or_default(),
-            sex: match cells[self.sex].to_lowercase().as_str() {
-                "f" | "female" => Sex::Female,
-                "m" | "male" => Sex::Male,
-                _ => return Err(format!("sex must be F or M, not '{}'", cells[self.sex])),
-            },
+            sex: parse_sex(cells[self.sex])
+                .ok_or_else(|| format!("sex must be F or M, not '{}'", cells[self.sex]))?,
             sire: filled(self.sire),
             dam: filled(self.dam),
             is_available: match available.to_lowercase().as_str() {
