@@ -7,7 +7,7 @@ printf 'id,sex,sire,dam\na,F,,\n' > records/herd.csv
 printf 'id,sex,sire,dam\nb,M,,\n' > private/secret.csv
 "$PROGRAM" --records records check
 
-# The loader follows links, so only the sandbox stops this one.
+# The loader follows links, so it's the sandbox that stops this one.
 ln -s ../private/secret.csv records/link.csv
 code=0
 "$PROGRAM" --records records check 2> err || code=$?
@@ -19,3 +19,10 @@ code=0
 "$PROGRAM" --records records rank private 2> err || code=$?
 test "$code" = 1
 grep 'link.csv: Permission denied' err
+
+# The sandbox lets the system's own files through, so the loader has to refuse this one.
+ln -sf /usr/bin/env records/link.csv
+code=0
+"$PROGRAM" --records records check 2> err || code=$?
+test "$code" = 1
+grep "link.csv: it's a link out of the records folder" err
