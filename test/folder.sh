@@ -22,6 +22,12 @@ ln -s archive/997.csv records/997.csv
 "$PROGRAM" --records records rank Luna > out
 diff "$testdata/rank_luna.txt" out
 
+# They're still within it when they give a whole path, or when the folder is reached by a link.
+ln -sf "$PWD/records/archive/997.csv" records/997.csv
+ln -s records shortcut
+"$PROGRAM" --records shortcut rank Luna > out
+diff "$testdata/rank_luna.txt" out
+
 # A named pipe is refused, where opening it would wait for ever.
 mkfifo records/pipe.csv
 code=0
