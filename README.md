@@ -17,9 +17,9 @@ Build it with `stet build`, which needs cargo. Keep tmp/main.foreign beside tmp/
 Give an animal by its id or its name. The first command prints
 [testdata/rank_luna.txt](testdata/rank_luna.txt).
 
-The exit code is 1 if the records can't be used, 2 for a wrong command or animal, 3 if the two
-calculations disagree, and 4 if the old module ran out of time (10 seconds by default), as it may
-beyond ten or so full generations.
+The exit code is 1 if the records can't be used, 2 for a wrong command or animal or for output that
+couldn't be written, 3 if the two calculations disagree, and 4 if the old module ran out of time (10
+seconds by default), as it may beyond ten or so full generations.
 
 The matrix grows with the square of the herd. Ranking took about a second and 400 MB for 10,000
 animals, and 15 seconds and 3.5 GB for 30,000.
@@ -53,8 +53,8 @@ The proofs start from the records that the Rust loader returns, and cover runs t
 
 - **The pedigree.** Every command works from one animal for each record, with the parents that the
   record names. Records that repeat an id, name a parent who has no row, or list an animal as its own
-  ancestor never pass the check. That sound records do pass, and what's shown for the others, is only
-  tested.
+  ancestor never pass the check. That sound records do pass, and the message and exit code for the
+  others, are only tested.
 - **The figures.** Every entry of the matrix equals the textbook recursion for kinship, with each
   halving rounded down to a multiple of 2^-60. Turning that into a percentage or a decimal is only
   tested.
@@ -72,9 +72,10 @@ The proofs start from the records that the Rust loader returns, and cover runs t
   otherwise 4 if any is missing, and otherwise 0. Passing matings and answers to and from the old
   module is only tested.
 - **The output.** `rank`, `pair` and `compare` hand those results whole to the code that words them,
-  and print all that it returns. For thin ancestry or an unknown parent, `pair` includes its warning,
-  and the wording of a figure is "unknown", "above 0%" or "at least …". The rest of the wording is
-  only tested, including that a table shows every row. So is finding an animal by its id or name.
+  and print all that it returns. For thin ancestry or an unknown parent, `pair` includes its warning.
+  The rest of what you read is only tested: that a table shows every row in order, that each verdict
+  gets the right words, and that `rank` and `pair` never show a doubtful match with a bare figure.
+  So is finding an animal by its id or name.
 
 ## What's checked as it runs
 - Parents come before their children in the pedigree. The proofs about loops and figures rely on it.
@@ -86,7 +87,8 @@ The proofs start from the records that the Rust loader returns, and cover runs t
 
 ## What's only tested
 Besides what's named above:
-- All of the Rust code, including which files it reads.
+- All of the Rust code, including which files it reads. test/quotes.py, which needs python3, checks
+  that stray quotes in names and notes don't lose an animal or change its parents.
 - That the two calculations agree, and that the order of the records makes no difference, on random
   herds with overlapping generations.
 - All that `rank` and `pair` print, against a plain model on random herds, and each command's warning
