@@ -5,6 +5,17 @@
   full generations, for the male and for the female.
 - What about a parent who is named but has no record? It may be a typing slip that hides a
   relationship, so the records are refused. An outside animal needs a row of its own.
+- Should males whose figure is "unknown" be numbered? They head the thin group, oldest generation
+  first, so its number 1 is often the male we know least about. For a female with a gap of her own,
+  that's the top of the page. They could be left unnumbered, or the best recorded could come first.
+- Do your records use a stand-in parent, such as a row for "Unknown"? It's taken for a real animal,
+  and counts toward 14 of 14. Only a blank means unknown. Such ids could be refused, or read as blank.
+- Will you load a whole registry? Even `pair` fills in the whole matrix, which takes 10 GB for 50,000
+  animals. It could be cut down to the animals in question and their ancestors.
+- If the old module's process is killed, `compare` panics and shows no rows. Would you rather see
+  those that it had finished?
+- Do you keep private files in a system folder, such as /usr/local? The loader doesn't read there,
+  but the sandbox wouldn't stop it, so for those files rule 7 rests on the Rust code alone.
 
 ## Rules that must always hold
 1. A male with an unknown parent is never shown to me as a safe, unrelated match. Nor is any male,
