@@ -5,6 +5,11 @@ import graph
 import unicode
 import ./old_module { Record, Sex }
 
+// What breeders write where a parent isn't known.
+const stand_ins: List<Text> = ["unknown", "unk", "none", "n/a", "na", "?", "-", "0"]
+
+fn is_stand_in(id: Str) -> Bool { stand_ins.has(id.lower_ascii()) }
+
 // A parent is given by its position in the pedigree, and is none if it's unknown.
 pub data Animal { record: Record, sire: Size?, dam: Size?, generation: Size }
 
@@ -16,6 +21,8 @@ pub type Pedigree { pub readonly animals: List<Animal> }
   // Each animal's parents are the ones that its record names, and an id names only one animal.
   claim every animal in @animals { has_named_parents(animal, @animals) }
   claim have_different_ids(@animals.map(animal => animal.record))
+  // The harm: a stand-in passes for an animal, and so for a known or a shared ancestor.
+  claim every animal in @animals { not is_stand_in(animal.record.id) }
 
 spec fn has_named_parents(animal: Animal, animals: [Animal]) -> Bool {
   is_named(animal.sire, animal.record.sire, animals)

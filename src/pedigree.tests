@@ -1,3 +1,4 @@
+import random
 import ./herds { HerdSize, female, male }
 
 fn problems(records: [Record]) -> List<Problem> {
@@ -71,6 +72,42 @@ test "an id with two rows is refused, even if they're the same" (seed: u64, size
   for record in records {
     expect problems(records + [record]) == [:duplicate(record, record)]
   }
+}
+
+// One of the eight words that README.md lists, in any mix of capitals.
+fn random_stand_in(edit rng: random.Rng) -> Text {
+  words: List<Text> = ["unknown", "unk", "none", "n/a", "na", "?", "-", "0"]
+  var word = ""
+  for c in words[rng.below(words.size)].chars {
+    word.add(if rng.below(2) == 0 { "{c}" } else { "{c}".upper_ascii() })
+  }
+
+  word
+}
+
+test "a stand-in for a parent makes the same pedigree as a blank" (seed: u64, size: HerdSize) {
+  records = herds.random_herd(seed, size)
+  var rng = random.new(seed), written = copy records
+  for edit record in written {
+    if record.sire is none and rng.below(4) > 0 { record.sire = random_stand_in(edit rng) }
+    if record.dam is none and rng.below(4) > 0 { record.dam = random_stand_in(edit rng) }
+  }
+
+  expect Pedigree.check(written) == Pedigree.check(records)
+}
+
+test "a row for a stand-in is refused, whether or not it's a parent" (seed: u64, size: HerdSize) {
+  records = herds.random_herd(seed, size)
+  var rng = random.new(seed)
+  row = male(random_stand_in(edit rng))
+  expect problems(records + [row]) is [_]
+  expect problems(records + [row, female("cria", row.id)]) is [_]
+}
+
+test "an id that's only like a stand-in is an ordinary one" {
+  id = each("00", "0.0", "O", "NA1", "n.a.", "n/", "??", "--", "un", "unknown sire", "un\u{212a}")
+  expect Pedigree.check([male(id), female("cria", id)]).animals[1].sire == 0
+  expect problems([female("cria", id)]) is [:missing_parent(_)]
 }
 
 test "a loop comes first, even among other problems" {
