@@ -8,8 +8,6 @@
 - Should males whose figure is "unknown" be numbered? They head the thin group, oldest generation
   first, so its number 1 is often the male we know least about. For a female with a gap of her own,
   that's the top of the page. They could be left unnumbered, or the best recorded could come first.
-- Do your records use a stand-in parent, such as a row for "Unknown"? It's taken for a real animal,
-  and counts toward 14 of 14. Only a blank means unknown. Such ids could be refused, or read as blank.
 - Will you load a whole registry? Even `pair` fills in the whole matrix, which takes 10 GB for 50,000
   animals. It could be cut down to the animals in question and their ancestors.
 - If the old module's process is killed, `compare` panics and shows no rows. Would you rather see
@@ -28,14 +26,16 @@
 5. The ancestors that I'm told a pair share are exactly the ones that they do share.
 6. A comparison that didn't finish is never reported as agreement.
 7. The old module can read my records folder and none of my other files, and can change nothing.
+8. Writing a stand-in for a parent, or leaving the cell blank, gives me exactly the same answers.
 
 ## Other rules
 - Ids are compared exactly. Names are compared without regard to case, an id wins over a name, and a
   name that two animals of that sex share is refused.
 - An id that has two rows is refused, even if the rows are the same. So is a sire who isn't male, or
   a dam who isn't female.
-- All such mistakes are listed at once, but only one loop at a time. Loading stops at the first
-  malformed row, such as one with more or fewer cells than its header.
+- All such mistakes, and all rows whose ids are stand-ins, are listed at once, but only one loop at a
+  time. Before that, loading stops at the first malformed row, whatever stand-ins it holds, such as
+  one with no id, no sex, or more or fewer cells than its header.
 - A quoted cell may span lines, but is refused as an open quote if text follows its closing quote,
   or if two of its lines are shaped like rows, with the header's number of cells and a sex in place.
 - Hidden files and subfolders of the records folder aren't read, whatever their names. A link out of

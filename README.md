@@ -35,6 +35,14 @@ Every `.csv` file in the folder is read, as UTF-8. Files, rows and columns may b
 `available` for a male who's gelded, sold or dead. The `name` and `available` columns are optional,
 and other columns are ignored.
 
+Eight words are stand-ins, in any mix of capitals: `unknown`, `unk`, `none`, `n/a`, `na`, `?`, `-`
+and `0`. A `sire` or `dam` that's just a stand-in means what a blank means, and needs no row. A row
+whose id is a stand-in is refused. Nothing else is one, so `00` and `NA1` are ordinary ids, and a
+name may be anything.
+
+**Any other made-up parent with a row counts as a real one.** A row for "Outside stud" would count
+as a known ancestor, and make half-siblings of all who name it.
+
 ## Reading a ranking
 An unknown ancestor adds nothing to a figure, so the least-known male would look the safest. Males
 are therefore listed in three groups. "Ancestry" counts his known parents, grandparents and
@@ -44,7 +52,7 @@ great-grandparents.
 |-|-|-|-|
 | Well recorded | He and she both have 14 of 14 | 0.00%, unrelated on record | 6.25% |
 | Thin ancestry | Either has fewer | unknown, CAN'T TELL | at least 6.25% |
-| Unknown parent | His sire or dam is blank | unknown, CAN'T TELL | at least 6.25% |
+| Unknown parent | His sire or dam is blank or a stand-in | unknown, CAN'T TELL | at least 6.25% |
 
 A match is CLOSE from 6.25%, as for first cousins, and VERY CLOSE from 12.5%, as for half-siblings.
 
@@ -52,15 +60,16 @@ A match is CLOSE from 6.25%, as for first cousins, and VERY CLOSE from 12.5%, as
 The proofs start from the records that the Rust loader returns, and cover runs that don't panic.
 
 - **The pedigree.** Every command works from one animal for each record, with the parents that the
-  record names. Records that repeat an id, name a parent who has no row, or list an animal as its own
-  ancestor never pass the check. That sound records do pass, and the message and exit code for the
-  others, are only tested.
+  record names, and a blank in place of each stand-in. Records that repeat an id, have a stand-in for
+  an id, name a parent who has no row, or list an animal as its own ancestor never pass the check.
+  That sound records do pass, and the message and exit code for the others, are only tested. So are
+  which words count as stand-ins, and that all the output is the same as for blanks.
 - **The figures.** Every entry of the matrix equals the textbook recursion for kinship, with each
   halving rounded down to a multiple of 2^-60. Turning that into a percentage or a decimal is only
   tested.
-- **Unknown parents.** A male whose record leaves a parent blank is never judged unrelated, and is
-  ranked after all males whose parents are known. A match is judged unrelated only if both sides have
-  three full generations and share no ancestor.
+- **Unknown parents.** A male with a blank or a stand-in for a parent is never judged unrelated, and
+  is ranked after all males whose parents are known. A match is judged unrelated only if both sides
+  have three full generations and share no ancestor.
 - **The verdicts.** Each match gets the group and the verdict that are described above, with CLOSE
   from exactly 6.25% and VERY CLOSE from exactly 12.5%.
 - **The ranking** has each available male once, and no other animal. Within a group, a lower figure

@@ -6,7 +6,8 @@ import tasks
 
 pub type Sex = female | male
 
-// One row of the records. A parent is given by its id, and is none if it's unknown.
+// One row of the records. A parent is given by its id, and is none if its cell is blank.
+// Stand-ins such as "Unknown" are loaded as written, and left to the pedigree check.
 pub data Record {
   id: Text,
   name: Text = "",

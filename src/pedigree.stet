@@ -10,6 +10,20 @@ const stand_ins: List<Text> = ["unknown", "unk", "none", "n/a", "na", "?", "-", 
 
 fn is_stand_in(id: Str) -> Bool { stand_ins.has(id.lower_ascii()) }
 
+// The record as it would be with a blank in place of each parent that's a stand-in.
+fn with_blanks(record: Record) -> Record {
+  claim result == Record { ..record, sire: result.sire, dam: result.dam }
+  claim result.sire == if record.sire is some(id) and is_stand_in(id) { none } else { record.sire }
+  claim result.dam == if record.dam is some(id) and is_stand_in(id) { none } else { record.dam }
+
+  Record { ..record, sire: named_parent(record.sire), dam: named_parent(record.dam) }
+}
+
+fn named_parent(cell: Text?) -> Text? {
+  id = try cell
+  if is_stand_in(id) { none } else { id }
+}
+
 // A parent is given by its position in the pedigree, and is none if it's unknown.
 pub data Animal { record: Record, sire: Size?, dam: Size?, generation: Size }
 
@@ -55,15 +69,16 @@ pub data Link { child: Record, role: Role, parent: Text }
 
 pub type Problem =
   | own_ancestor(List<Link>)  // each link's parent is the next one's child, round to the first
+  | stand_in(Record)
   | duplicate(Record, Record)
   | missing_parent(Link)
   | wrong_sex(Link)
 
 pub data Refused { problems: List<Problem> }
 
-// The pedigree has one animal for each of these records, and no other.
+// The pedigree has one animal for each of these records, and no other. A stand-in is left blank.
 pub spec fn Pedigree.is_of(self, records: [Record]) -> Bool {
-  is_permutation(@animals.map(animal => animal.record), records)
+  is_permutation(@animals.map(animal => animal.record), records.map(with_blanks))
 }
 
 spec fn names_as_parent(child: Record, parent: Record) -> Bool {
@@ -88,13 +103,21 @@ pub fn Pedigree.check(records: [Record]) -> Pedigree {
   claim if succeeds { result.is_of(records) }
 
   // Sorting first makes the result the same for any order of the records.
-  sorted = records.sorted_by(record => record.id[..])
+  sorted = records.map(with_blanks).sorted_by(record => record.id[..])
   var problems = List<Problem>(), sexes = Map<Text, Sex>()
   for at, record in sorted {
     invariant every earlier in sorted[..at] { sexes.has(earlier.id) }
     invariant if problems.is_empty() { have_different_ids(sorted[..at]) }
+    invariant if problems.is_empty() {
+      every earlier in sorted[..at] { not is_stand_in(earlier.id) }
+    }
 
-    if sexes.has(record.id) { problems.push(:duplicate(sorted[at - 1], record)) }
+    if is_stand_in(record.id) {
+      problems.push(:stand_in(record))
+    } else if sexes.has(record.id) {
+      problems.push(:duplicate(sorted[at - 1], record))
+    }
+
     sexes[record.id] = record.sex
   }
 
@@ -136,7 +159,8 @@ fn links_around(cycle: [Text], links: [Link]) -> List<Link> {
 // An animal's generation is one more than its later parent's, since the two may differ.
 fn by_generation(records: [Record], parents_first: [Text]) -> Pedigree {
   proved require have_different_ids(records)
-  claim result.is_of(records)
+  proved require every record in records { not is_stand_in(record.id) }
+  claim is_permutation(result.animals.map(animal => animal.record), records)
 
   by_id = Map.of(records, record => (record.id, record))
   var generations = Map<Text, Size>()

@@ -100,8 +100,9 @@ test "a row for a stand-in is refused, whether or not it's a parent" (seed: u64,
   records = herds.random_herd(seed, size)
   var rng = random.new(seed)
   row = male(random_stand_in(edit rng))
-  expect problems(records + [row]) is [_]
-  expect problems(records + [row, female("cria", row.id)]) is [_]
+  expect problems(records + [row]) == [:stand_in(row)]
+  expect problems(records + [row, female("cria", row.id)]) == [:stand_in(row)]
+  expect problems(records + [row, row]) == [:stand_in(row), :stand_in(row)]
 }
 
 test "an id that's only like a stand-in is an ordinary one" {
@@ -114,6 +115,8 @@ test "a loop comes first, even among other problems" {
   expect problems([female("a", "a")]) is [:own_ancestor([_]), :wrong_sex(_)]
   expect problems([male("a"), male("a", "b"), male("b", "a", "x")])
     is [:own_ancestor([_, _]), :duplicate(_, _), :missing_parent(_)]
+  expect problems([male("0", "0"), male("a", "a")])
+    is [:own_ancestor([Link { parent: "a", .. }]), :stand_in(_)]
 }
 
 test "an animal is found by its id, or by a name that's its alone" {
