@@ -60,6 +60,49 @@ test "sires are ranked for a female, by her id or her name" with scenarios {
   })
 }
 
+test "of males with the same figure and verdict, the best recorded comes first" with scenarios {
+  stdout = """
+    Sires for Luna (F1), by how inbred the cria would be.
+    Her ancestry: 0 of 14 known, back to her great-grandparents.
+    That's too thin to call any male unrelated to her.
+
+    Thin ancestry, his or hers: the true figure may be higher.
+    #  Sire        Inbreeding  Verdict     Ancestry  Shared ancestors
+    1  Cedar (M3)     unknown  CAN'T TELL   6 of 14  none on record
+    2  Dune (M0)      unknown  CAN'T TELL   4 of 14  none on record
+    3  Birch (M2)     unknown  CAN'T TELL   4 of 14  none on record
+    4  Alder (M1)     unknown  CAN'T TELL   2 of 14  none on record
+
+    Unknown parent: not ranked, as any of these may be her close relative.
+    #  Sire        Inbreeding  Verdict     Ancestry  Shared ancestors
+    -  Rusty (G2)     unknown  CAN'T TELL   3 of 14  none on record
+    -  Ghost (G1)     unknown  CAN'T TELL   0 of 14  none on record
+
+    """
+  with_tool(() => {
+    expect run_command("-r testdata/tied_males rank Luna") == CommandResult { stdout }
+  })
+}
+
+test "the figure comes before the ancestry count, and the id after it" with scenarios {
+  stdout = """
+    Sires for Luna (F1), by how inbred the cria would be.
+    Her ancestry: 2 of 14 known, back to her great-grandparents.
+    That's too thin to call any male unrelated to her.
+
+    Thin ancestry, his or hers: the true figure may be higher.
+    #  Sire             Inbreeding  Verdict     Ancestry  Shared ancestors
+    1  Cedar (M3)          unknown  CAN'T TELL   2 of 14  none on record
+    2  Elm (M4)            unknown  CAN'T TELL   2 of 14  none on record
+    3  Birch (M2)  at least 12.50%  VERY CLOSE   4 of 14  Inca (S1)
+    4  Alder (M1)  at least 12.50%  VERY CLOSE   2 of 14  Inca (S1)
+
+    """
+  with_tool(() => {
+    expect run_command("-r testdata/tied_figures rank Luna") == CommandResult { stdout }
+  })
+}
+
 test "a male can't be the dam" with scenarios {
   stderr = "alpaca: there's no female with the id or name 'Orion'\n"
   with_tool(() => {
