@@ -92,7 +92,10 @@ pub fn rank(records: [Record], dam: Str) -> List<Text> {
   pairings = records
     .filter(record => record.sex is :male and record.is_available)
     .map(record => pairing(records, record.id, dam))
-    .sorted_by(each => (each.coefficient, generation(records, each.sire), each.sire[..]))
+    .sorted_by(each => {
+      (each.coefficient, -known(records, each.sire), generation(records, each.sire), each.sire[..])
+    })
+
   if pairings.is_empty() { return ["No male is available for {dam}."] }
 
   var lines: List<Text> = [

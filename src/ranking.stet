@@ -103,6 +103,17 @@ pub fn rank(herd: Pedigree, matrix: Matrix, dam: Size) -> List<Match> {
     }
   }
 
+  // The harm: of two matches that look alike, the male we know less about seems the better choice.
+  claim every i in 0..result.size {
+    every j in i..result.size {
+      if result[i].evidence == result[j].evidence
+          and result[i].inbreeding == result[j].inbreeding
+          and result[i].verdict == result[j].verdict {
+        places_filled(herd, result[i].sire) >= places_filled(herd, result[j].sire)
+      }
+    }
+  }
+
   var matches = List<Match>()
   for sire, animal in herd.animals {
     if is_candidate(animal) { matches.push(judge(herd, matrix, sire, dam)) }
