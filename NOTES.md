@@ -5,9 +5,9 @@
   full generations, for the male and for the female.
 - What about a parent who is named but has no record? It may be a typing slip that hides a
   relationship, so the records are refused. An outside animal needs a row of its own.
-- Should males whose figure is "unknown" be numbered? They head the thin group, oldest generation
-  first, so its number 1 is often the male we know least about. For a female with a gap of her own,
-  that's the top of the page. They could be left unnumbered, or the best recorded could come first.
+- Do two figures count as the same if they only print alike? I took rule 9 to mean exactly equal, as
+  rule 4 puts the less inbred cria first. So a male at 3.121% is above one at 3.125% whatever their
+  ancestry counts, though both show as "at least 3.12%".
 - Will you load a whole registry? Even `pair` fills in the whole matrix, which takes 10 GB for 50,000
   animals. It could be cut down to the animals in question and their ancestors.
 - If the old module's process is killed, `compare` panics and shows no rows. Would you rather see
@@ -27,6 +27,8 @@
 6. A comparison that didn't finish is never reported as agreement.
 7. The old module can read my records folder and none of my other files, and can change nothing.
 8. Writing a stand-in for a parent, or leaving the cell blank, gives me exactly the same answers.
+9. Among males in one group with the same figure and verdict, one with fewer known ancestors is never
+   listed above one with more.
 
 ## Other rules
 - Ids are compared exactly. Names are compared without regard to case, an id wins over a name, and a
@@ -42,7 +44,8 @@
   it is an error, and so is a `.csv` that isn't a file, such as a named pipe.
 - An animal counts as a shared ancestor of itself and its descendant.
 - A ranking names the three nearest shared ancestors, and counts the rest. `pair` lists them all.
-- Equal figures are ordered by verdict, then by generation, oldest first, and then by id.
+- Of equal figures, a match with no shared ancestor comes before one whose shared ancestor is too
+  distant to register.
 - Percentages are rounded down. A related pair shows as "under 0.01%" or "above 0%", never as 0.00%.
 - `available` only affects which males `rank` and `compare FEMALE` list.
 - `compare` leaves out animals with an unknown parent, as there's no mating to work out. If that

@@ -56,6 +56,10 @@ great-grandparents.
 
 A match is CLOSE from 6.25%, as for first cousins, and VERY CLOSE from 12.5%, as for half-siblings.
 
+Within a group, the lowest figure comes first. Males with the same figure and verdict go by their
+ancestry count, highest first, then by generation, oldest first, and then by id. Figures are compared
+before they're rounded, so two that print alike may still differ.
+
 ## What's proved
 The proofs start from the records that the Rust loader returns, and cover runs that don't panic.
 
@@ -73,7 +77,8 @@ The proofs start from the records that the Rust loader returns, and cover runs t
 - **The verdicts.** Each match gets the group and the verdict that are described above, with CLOSE
   from exactly 6.25% and VERY CLOSE from exactly 12.5%.
 - **The ranking** has each available male once, and no other animal. Within a group, a lower figure
-  comes first, and equal figures go by verdict. Breaking further ties is only tested.
+  comes first, equal figures go by verdict, and then a higher ancestry count comes first. Counting
+  ancestors short of 14 of 14, and breaking further ties, are only tested.
 - **Shared ancestors.** The search finds each of a pair's once, and no other animal. How far back
   each one is, and listing them, is only tested.
 - **The comparison** has a row for every birth with two known parents, or for every available male.

@@ -20,8 +20,8 @@ test "males of thin or unknown ancestry come after the rest, whatever their figu
     "R13 thin cannot_tell",
     "H22 thin close",
     "H13 thin very_close",
-    "H23 unknown_parent cannot_tell",
     "H24 unknown_parent cannot_tell",
+    "H23 unknown_parent cannot_tell",
   ]
 }
 

@@ -17,5 +17,5 @@ Thin ancestry, his or hers: the true figure may be higher.
 
 Unknown parent: not ranked, as any of these may be her close relative.
 #  Sire         Inbreeding  Verdict     Ancestry  Shared ancestors
--  Ghost (H23)     unknown  CAN'T TELL   0 of 14  none on record
 -  Rusty (H24)     unknown  CAN'T TELL   7 of 14  none on record
+-  Ghost (H23)     unknown  CAN'T TELL   0 of 14  none on record
