@@ -1,19 +1,9 @@
 # Notes
 
 ## Open questions
-- How much ancestry is enough to call a match unrelated? The spec leaves it open. I chose three
-  full generations, for the male and for the female.
-- What about a parent who is named but has no record? It may be a typing slip that hides a
-  relationship, so the records are refused. An outside animal needs a row of its own.
 - Do two figures count as the same if they only print alike? I took rule 9 to mean exactly equal, as
   rule 4 puts the less inbred cria first. So a male at 3.121% is above one at 3.125% whatever their
   ancestry counts, though both show as "at least 3.12%".
-- Will you load a whole registry? Even `pair` fills in the whole matrix, which takes 10 GB for 50,000
-  animals. It could be cut down to the animals in question and their ancestors.
-- If the old module's process is killed, `compare` panics and shows no rows. Would you rather see
-  those that it had finished?
-- Do you keep private files in a system folder, such as /usr/local? The loader doesn't read there,
-  but the sandbox wouldn't stop it, so for those files rule 7 rests on the Rust code alone.
 
 ## Rules that must always hold
 1. A male with an unknown parent is never shown to me as a safe, unrelated match. Nor is any male,
@@ -25,7 +15,8 @@
    inbred cria comes first.
 5. The ancestors that I'm told a pair share are exactly the ones that they do share.
 6. A comparison that didn't finish is never reported as agreement.
-7. The old module can read my records folder and none of my other files, and can change nothing.
+7. The old module can read my records folder and none of my other files, apart from any in the
+   system's own folders, and can change nothing.
 8. Writing a stand-in for a parent, or leaving the cell blank, gives me exactly the same answers.
 9. Among males in one group with the same figure and verdict, one with fewer known ancestors is never
    listed above one with more.

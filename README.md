@@ -21,8 +21,17 @@ The exit code is 1 if the records can't be used, 2 for a wrong command or animal
 couldn't be written, 3 if the two calculations disagree, and 4 if the old module ran out of time (10
 seconds by default), as it may beyond ten or so full generations.
 
-The matrix grows with the square of the herd. Ranking took about a second and 400 MB for 10,000
-animals, and 15 seconds and 3.5 GB for 30,000.
+## Limits
+- "Unrelated" needs three full generations on both sides. With fewer, a pair who share no
+  ancestor on record get CAN'T TELL.
+- A named parent with no row is refused, unless it's a stand-in, since it may be a typing slip that
+  hides a relationship. An outside animal needs a row of its own.
+- The planner is for a herd and its ancestors, and not a whole registry. Even `pair` fills in the
+  whole matrix, which grows with the square of the herd and takes 10 GB for 50,000 animals. Ranking
+  took about a second and 400 MB for 10,000, and 20 seconds and 3.5 GB for 30,000.
+- If the old module's process is killed from outside, `compare` stops with no rows, and exits with 101.
+- The sandbox leaves the system's own folders, such as /usr, readable. The loader doesn't read there,
+  but only its own code keeps it from private files that you put in one.
 
 ## The records
 Every `.csv` file in the folder is read, as UTF-8. Files, rows and columns may be in any order.
@@ -31,7 +40,7 @@ Every `.csv` file in the folder is read, as UTF-8. Files, rows and columns may b
     H16,Luna,F,H13,H14,
     H23,Ghost,M,,,yes
 
-`sire` and `dam` are ids, or blank if unknown, and every parent needs a row. Put `no` under
+`sire` and `dam` are ids, or blank if unknown, and every known parent needs a row. Put `no` under
 `available` for a male who's gelded, sold or dead. The `name` and `available` columns are optional,
 and other columns are ignored.
 
