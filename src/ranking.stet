@@ -119,8 +119,7 @@ pub fn rank(herd: Pedigree, matrix: Matrix, dam: Size) -> List<Match> {
     if is_candidate(animal) { matches.push(judge(herd, matrix, sire, dam)) }
   }
 
-  // The sort is stable, so any ties that are left stay in the pedigree's order of generation and
-  // id.
+  // The sort is stable, so other ties stay in the pedigree's order, by generation and then id.
   matches.sort_by(each => {
     (Int(each.evidence), each.inbreeding, Int(each.verdict), -places_filled(herd, each.sire))
   })

@@ -29,9 +29,10 @@ fn problem_text(problem: Problem) -> Text {
       steps = links.map(link => "\n  {link_line(link)}").join("")
       "{label(links[0].child)} is listed as its own ancestor:{steps}"
     }
-    :stand_in(record) => safe(
-      "{record.source}: the id '{record.id}' is a stand-in for an unknown parent, "
-    ) + "so remove the row or give the animal another id"
+    :stand_in(record) => {
+      advice = "remove the row or give the animal another id"
+      safe("{record.source}: the id '{record.id}' is a stand-in for an unknown parent, so {advice}")
+    }
     :duplicate(first, again) =>
       safe("{again.source}: the id {again.id} is already used at {first.source}")
     :missing_parent(link) => "{link_line(link)}, who has no record"
