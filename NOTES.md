@@ -1,9 +1,7 @@
 # Notes
 
 ## Open questions
-- Do two figures count as the same if they only print alike? I took rule 9 to mean exactly equal, as
-  rule 4 puts the less inbred cria first. So a male at 3.121% is above one at 3.125% whatever their
-  ancestry counts, though both show as "at least 3.12%".
+None.
 
 ## Rules that must always hold
 1. A male with an unknown parent is never shown to me as a safe, unrelated match. Nor is any male,
@@ -19,7 +17,13 @@
    system's own folders, and can change nothing.
 8. Writing a stand-in for a parent, or leaving the cell blank, gives me exactly the same answers.
 9. Among males in one group with the same figure and verdict, one with fewer known ancestors is never
-   listed above one with more.
+   listed above one with more. Figures that only print alike aren't the same.
+10. A plan never gives a male more females than his limit, and never uses a male with an unknown
+    parent, an unavailable male, or a match that's CLOSE or worse.
+11. No other plan within the limits is better by my four aims, so the order of my records never
+    changes the plan. The aims are the most females with a sire, then the fewest thin matches, then
+    the lowest total inbreeding, and then each female's own ranking, in order of id.
+12. A plan says the same of each match as `pair` does, so one with thin ancestry never looks safe.
 
 ## Other rules
 - Ids are compared exactly. Names are compared without regard to case, an id wins over a name, and a
@@ -38,6 +42,11 @@
 - Of equal figures, a match with no shared ancestor comes before one whose shared ancestor is too
   distant to register.
 - Percentages are rounded down. A related pair shows as "under 0.01%" or "above 0%", never as 0.00%.
-- `available` only affects which males `rank` and `compare FEMALE` list.
+- `available` only affects which males `rank`, `plan` and `compare FEMALE` list, and which females
+  `plan` takes when none is named.
+- Like any cell, `max_females` may have spaces or quotes around it. Leading zeros are fine, so `007`
+  is 7. A stand-in such as `n/a` isn't a blank there, and `0` is a limit of none.
+- If several of the females named for a plan can't be found, only the first is reported.
+- A plan's order of id goes character by character, with capitals before small letters.
 - `compare` leaves out animals with an unknown parent, as there's no mating to work out. If that
   leaves nothing, it says so and exits with 0. A disagreement outranks running out of time.
