@@ -236,6 +236,17 @@ test "a row whose id is a stand-in is refused by every command" with scenarios {
   })
 }
 
+test "a max_females that isn't a number is refused by every command" with scenarios {
+  stderr = "alpaca: can't load the records: "
+    + "herd.csv:3: max_females must be a whole number from 0 to 999 or blank, not 'n/a'\n"
+  with_tool(() => {
+    for command in ["check", "rank Luna", "pair Luna Alder", "compare"] {
+      expect run_command("-r testdata/bad_limit {command}")
+        == CommandResult { exit_code: 1, stderr }
+    }
+  })
+}
+
 test "a reader that goes away ends the program quietly" with scenarios {
   with_tool(() => {
     process = start_command("-r testdata/farm rank Luna")

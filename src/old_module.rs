@@ -37,6 +37,7 @@ fn to_record(animal: herdbook::Animal) -> Record {
         sire: animal.sire,
         dam: animal.dam,
         is_available: animal.is_available,
+        max_females: animal.max_females,
         source: animal.source,
     }
 }

@@ -15,7 +15,8 @@ pub data Record {
   sire: Text? = none,
   dam: Text? = none,
   is_available: Bool = true,
-  source: Text = "",  // the file and line, for messages
+  max_females: u16? = none,  // the most that he may have in a season
+  source: Text = "",         // the file and line, for messages
 }
 
 // A real or planned mating, by the parents' ids.

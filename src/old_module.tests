@@ -30,6 +30,11 @@ test "hidden files, subfolders and other kinds of file aren't read" {
   expect load(grants.readable("testdata/clutter")).map(record => record.id) == ["listed"]
 }
 
+test "max_females is read as a number, or as none if it's blank or the file has no such column" {
+  expect load(grants.readable("testdata/limits")).map(record => record.max_females)
+    == [0, 999, 7, 12, none, 3, none]
+}
+
 fn refusal(folder: grants.Readable) -> Text {
   _ = load(folder) catch e { return e.message }
   "loaded"

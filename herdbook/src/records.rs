@@ -19,6 +19,7 @@ pub struct Animal {
     pub sire: Option<String>,
     pub dam: Option<String>,
     pub is_available: bool,
+    pub max_females: Option<u16>,
     /// The file and line, as in "herd.csv:12".
     pub source: String,
 }
@@ -92,6 +93,17 @@ fn parse_sex(cell: &str) -> Option<Sex> {
     }
 }
 
+fn parse_max_females(cell: &str) -> Result<Option<u16>, String> {
+    if cell.is_empty() {
+        return Ok(None);
+    }
+    // `parse` alone would accept a plus sign.
+    match cell.parse() {
+        Ok(limit @ 0..=999) if cell.bytes().all(|byte| byte.is_ascii_digit()) => Ok(Some(limit)),
+        _ => Err(format!("max_females must be a whole number from 0 to 999 or blank, not '{cell}'")),
+    }
+}
+
 /// Where each column is in one file.
 struct Columns {
     count: usize,
@@ -101,6 +113,7 @@ struct Columns {
     dam: usize,
     name: Option<usize>,
     available: Option<usize>,
+    max_females: Option<usize>,
 }
 
 impl Columns {
@@ -121,6 +134,7 @@ impl Columns {
             dam: required("dam")?,
             name: optional("name")?,
             available: optional("available")?,
+            max_females: optional("max_females")?,
         })
     }
 
@@ -155,6 +169,7 @@ impl Columns {
                 "no" => false,
                 _ => return Err(format!("available must be yes, no or blank, not '{available}'")),
             },
+            max_females: parse_max_females(self.max_females.map_or("", |at| cells[at]))?,
             source: source.to_string(),
         })
     }

@@ -1,0 +1,3 @@
+id,name,sex,sire,dam,available,max_females
+F1,Luna,F,,,,
+M1,Alder,M,,,,n/a

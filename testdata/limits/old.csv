@@ -1,0 +1,2 @@
+id,sex,sire,dam
+older,M,,
