@@ -1,0 +1,154 @@
+// Finds the best plan, an aim at a time, by the shortest-path method for a minimum-cost flow.
+//
+// For each aim, every female first takes her cheapest pick. A male who then has too many passes
+// some on, along the cheapest chain of moves, and his price rises to make those moves break even.
+// Picks that end up dearer than a female's own, prices included, are closed to the later aims, and
+// a male with a price has to stay full. That leaves just the plans that tie on the aims so far.
+//
+// std's min_cost_flow won't do, since its costs have 32 bits and a coefficient has 60.
+import ./aims { Choices }
+
+// Going without counts as one more male, who always has room. Each of a male's places is taken by a
+// female or by a vacancy, which can move like a female, at no cost.
+type Search {
+  picks: List<Size>,
+  open_picks: List<List<Size>>,
+  males: List<Size>,       // those who are allowed for any female
+  open_males: List<Size>,  // those who may have a vacancy
+  vacancies: List<Int>,
+  surplus: List<Int>,  // a male's females and vacancies, less his limit
+}
+
+// A female changes her pick, or if there's none, a vacancy leaves the male.
+data Move { from: Size, change: (Size, Size)? }
+
+fn nobody(choices: Choices) -> Size { choices.limits.size }
+
+fn male_for(choices: Choices, female: Size, pick: Size) -> Size {
+  choices.picked(female, pick)?.sire else nobody(choices)
+}
+
+pub fn best_picks(choices: Choices) -> List<Size> {
+  var search = Search.new(choices)
+  for aim in 0..choices.aim_count() {
+    prices = search.optimize(choices, aim)
+    search.keep_ties(choices, aim, prices)
+  }
+
+  search.picks
+}
+
+// Every female starts by going without.
+fn Search.new(choices: Choices) -> Search {
+  var males = Set.of([nobody(choices)])
+  for matches in choices.allowed { males.extend(matches.map(judged => judged.sire)) }
+  Search {
+    picks: choices.allowed.map(matches => matches.size),
+    open_picks: choices.allowed.map(
+      matches => List.filled_by(matches.size + 1, pick => Size(pick))
+    ),
+    males: males.keys(),
+    open_males: males.keys(),
+    vacancies: choices.limits.map(limit => Int(limit)) + [1],
+    surplus: List.filled(nobody(choices) + 1, 0),
+  }
+}
+
+fn priced(choices: Choices, aim: Int, prices: [i128], female: Size, pick: Size) -> i128 {
+  prices[male_for(choices, female, pick)] + choices.cost(aim, female, pick)
+}
+
+// Returns each male's price.
+fn Search.optimize(edit self, choices: Choices, aim: Int) -> List<i128> {
+  var prices = List.filled(@surplus.size, i128(0))
+  for female in 0..@picks.size {
+    pick = @open_picks[female].min_by(
+      each => (choices.cost(aim, female, each), each != @picks[female])
+    ) else panic("her own pick is open")
+    from = male_for(choices, female, @picks[female])
+    @make(Move { from, change: (female, pick) }, male_for(choices, female, pick))
+  }
+
+  while @surplus.find_where(surplus => surplus > 0) is some(male) {
+    @relieve(choices, aim, edit prices, male)
+  }
+
+  // Only differences matter, so measure each price from that of going without.
+  base = prices[nobody(choices)]
+  for male in @males { prices[male] -= base }
+  prices
+}
+
+fn Search.make(edit self, move: Move, to: Size) {
+  @surplus[move.from] -= 1
+  @surplus[to] += 1
+  if move.change is some((female, pick)) {
+    @picks[female] = pick
+  } else {
+    @vacancies[move.from] -= 1
+    @vacancies[to] += 1
+  }
+}
+
+// Calls `visit` with each move away from a male, where it leads, and what it adds to the cost.
+fn Search.each_move(
+  self,
+  choices: Choices,
+  aim: Int,
+  prices: [i128],
+  from: Size,
+  visit: fn(Move, Size, i128),
+) {
+  if @vacancies[from] > 0 {
+    for to in @open_males {
+      visit(Move { from, change: none }, to, prices[to] - prices[from])
+    }
+  }
+
+  for female, own in @picks {
+    if male_for(choices, female, own) != from { continue }
+    paid = priced(choices, aim, prices, female, own)
+    for pick in @open_picks[female] {
+      extra = priced(choices, aim, prices, female, pick) - paid
+      visit(Move { from, change: (female, pick) }, male_for(choices, female, pick), extra)
+    }
+  }
+}
+
+// Makes the cheapest chain of moves from a male with a surplus to one who's short. The prices keep
+// any move from costing less than nothing, so Dijkstra's algorithm finds it.
+fn Search.relieve(edit self, choices: Choices, aim: Int, edit prices: List<i128>, start: Size) {
+  var distances = List.filled(prices.size, i128.max_value())
+  var arrivals = List<Move?>.filled(prices.size, none)
+  var waiting = List<Size>(), passed = List<Size>(), male = start
+  distances[start] = 0
+  while @surplus[male] >= 0 {
+    @each_move(choices, aim, prices, male, (move, to, extra) => {
+      if distances[male] + extra < distances[to] {
+        if arrivals[to] is none { waiting.push(to) }
+        distances[to] = distances[male] + extra
+        arrivals[to] = move
+      }
+    })
+
+    passed.push(male)
+    nearest = waiting.find_min_by(each => (distances[each], @surplus[each]))
+      else panic("a chain leads back to the last aim's plan")
+    male = waiting.swap_remove(nearest)
+  }
+
+  for each in passed { prices[each] += distances[male] - distances[each] }
+  while arrivals[male] is some(move) {
+    @make(move, male)
+    male = move.from
+  }
+}
+
+fn Search.keep_ties(edit self, choices: Choices, aim: Int, prices: [i128]) {
+  for female, own in @picks {
+    paid = priced(choices, aim, prices, female, own)
+    @open_picks[female].retain(pick => priced(choices, aim, prices, female, pick) == paid)
+  }
+
+  @open_males.retain(male => prices[male] == 0)
+}

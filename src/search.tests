@@ -1,0 +1,31 @@
+import ./puzzles { Females, Males }
+import ./ranking { Match }
+
+test "the search finds the plan that trying them all does" (
+  seed: u64,
+  females: Females,
+  males: Males,
+) {
+  choices = puzzles.random_choices(seed, females, males)
+  expect best_picks(choices) == puzzles.best_plan(choices)
+}
+
+test "it does so when five females compete for three males" {
+  for seed in 0..500 {
+    choices = puzzles.random_choices(u64(seed), 5, 3)
+    expect best_picks(choices) == puzzles.best_plan(choices)
+  }
+}
+
+fn related(sire: Size, inbreeding: Int) -> Match {
+  Match { sire, inbreeding, evidence: :full, verdict: :related }
+}
+
+// Each female but the last would rather have the next male, and the last can have only him.
+test "one more female gets a sire, though it costs more inbreeding than an Int can hold" {
+  worst = (1 << 56) - 1
+  allowed =
+    List.filled_by(200, at => [related(at + 1, 0), related(at, worst)][..].map(each => each))
+  choices = Choices { allowed: allowed + [[related(200, 0)]], limits: List.filled(201, 1) }
+  expect best_picks(choices) == List.filled(200, Size(1)) + [0]
+}
