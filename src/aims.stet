@@ -26,3 +26,51 @@ pub fn Choices.cost(self, aim: Int, female: Int, pick: Int) -> Int {
     else => judged.inbreeding
   }
 }
+
+// A pick's cost by one aim, with the price that the aim puts on its male.
+pub fn Choices.priced(self, aim: Int, prices: [i128], female: Int, pick: Int) -> i128 {
+  price = if @picked(female, pick) is some(judged) { prices[judged.sire] } else { 0 }
+  price + @cost(aim, female, pick)
+}
+
+// How many females a male has.
+pub fn Choices.share(self, picks: [Size], male: Int) -> Int {
+  var count = 0
+  for female, pick in picks {
+    if @picked(female, pick) is some(judged) and judged.sire == male { count += 1 }
+  }
+
+  count
+}
+
+// `prices` has a price for each aim and male. They show that no plan is better, if the plan keeps
+// to the limits, each female has her cheapest pick at those prices, and only full males have a
+// price.
+pub fn Choices.is_shown_best(self, picks: [Size], prices: [List<i128>]) -> Bool {
+  if picks.size != @allowed.size or prices.size != @aim_count() { return false }
+  for male, limit in @limits {
+    share = @share(picks, male)
+    if share > limit { return false }
+    if prices.find_where(row => row[male] != 0) is some(aim) {
+      if prices[aim][male] < 0 or share < limit { return false }
+    }
+  }
+
+  for female, own in picks {
+    if own > @allowed[female].size { return false }
+    for pick in 0..=@allowed[female].size {
+      if @is_cheaper(prices, female, pick, own) { return false }
+    }
+  }
+
+  true
+}
+
+fn Choices.is_cheaper(self, prices: [List<i128>], female: Int, pick: Int, own: Int) -> Bool {
+  for aim, row in prices {
+    extra = @priced(aim, row, female, pick) - @priced(aim, row, female, own)
+    if extra != 0 { return extra < 0 }
+  }
+
+  false
+}

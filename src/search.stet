@@ -13,7 +13,7 @@ import ./aims { Choices }
 type Search {
   picks: List<Size>,
   open_picks: List<List<Size>>,
-  males: List<Size>,       // those who are allowed for any female
+  males: List<Size>,       // those whom any female may pick
   open_males: List<Size>,  // those who may have a vacancy
   vacancies: List<Int>,
   surplus: List<Int>,  // a male's females and vacancies, less his limit
@@ -29,13 +29,21 @@ fn male_for(choices: Choices, female: Size, pick: Size) -> Size {
 }
 
 pub fn best_picks(choices: Choices) -> List<Size> {
-  var search = Search.new(choices)
+  (picks, prices) = propose(choices)
+  if not choices.is_shown_best(picks, prices) { panic("the search ends with the best plan") }
+  picks
+}
+
+// Returns the picks, and the prices for each aim.
+fn propose(choices: Choices) -> (List<Size>, List<List<i128>>) {
+  var search = Search.new(choices), all_prices = List<List<i128>>()
   for aim in 0..choices.aim_count() {
     prices = search.optimize(choices, aim)
     search.keep_ties(choices, aim, prices)
+    all_prices.push(prices)
   }
 
-  search.picks
+  (search.picks, all_prices)
 }
 
 // Every female starts by going without.
@@ -54,28 +62,25 @@ fn Search.new(choices: Choices) -> Search {
   }
 }
 
-fn priced(choices: Choices, aim: Int, prices: [i128], female: Size, pick: Size) -> i128 {
-  prices[male_for(choices, female, pick)] + choices.cost(aim, female, pick)
-}
-
 // Returns each male's price.
 fn Search.optimize(edit self, choices: Choices, aim: Int) -> List<i128> {
   var prices = List.filled(@surplus.size, i128(0))
   for female in 0..@picks.size {
-    pick = @open_picks[female].min_by(
-      each => (choices.cost(aim, female, each), each != @picks[female])
-    ) else panic("her own pick is open")
-    from = male_for(choices, female, @picks[female])
+    own = @picks[female]
+    pick = @open_picks[female].min_by(each => (choices.cost(aim, female, each), each != own))
+      else panic("her own pick is open")
+    from = male_for(choices, female, own)
     @make(Move { from, change: (female, pick) }, male_for(choices, female, pick))
   }
 
   while @surplus.find_where(surplus => surplus > 0) is some(male) {
     @relieve(choices, aim, edit prices, male)
+
+    // Only differences matter, and going without has to stay free.
+    base = prices[nobody(choices)]
+    for each in @males { prices[each] -= base }
   }
 
-  // Only differences matter, so measure each price from that of going without.
-  base = prices[nobody(choices)]
-  for male in @males { prices[male] -= base }
   prices
 }
 
@@ -107,9 +112,9 @@ fn Search.each_move(
 
   for female, own in @picks {
     if male_for(choices, female, own) != from { continue }
-    paid = priced(choices, aim, prices, female, own)
+    paid = choices.priced(aim, prices, female, own)
     for pick in @open_picks[female] {
-      extra = priced(choices, aim, prices, female, pick) - paid
+      extra = choices.priced(aim, prices, female, pick) - paid
       visit(Move { from, change: (female, pick) }, male_for(choices, female, pick), extra)
     }
   }
@@ -146,8 +151,8 @@ fn Search.relieve(edit self, choices: Choices, aim: Int, edit prices: List<i128>
 
 fn Search.keep_ties(edit self, choices: Choices, aim: Int, prices: [i128]) {
   for female, own in @picks {
-    paid = priced(choices, aim, prices, female, own)
-    @open_picks[female].retain(pick => priced(choices, aim, prices, female, pick) == paid)
+    paid = choices.priced(aim, prices, female, own)
+    @open_picks[female].retain(pick => choices.priced(aim, prices, female, pick) == paid)
   }
 
   @open_males.retain(male => prices[male] == 0)

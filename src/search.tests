@@ -29,3 +29,17 @@ test "one more female gets a sire, though it costs more inbreeding than an Int c
   choices = Choices { allowed: allowed + [[related(200, 0)]], limits: List.filled(201, 1) }
   expect best_picks(choices) == List.filled(200, Size(1)) + [0]
 }
+
+test "the best plan's prices let no other plan pass the check" (seed: u64) {
+  choices = puzzles.random_choices(seed, 4, 3)
+  (best, prices) = propose(choices)
+  roomy = Choices { ..choices, limits: List.filled(3, 4) }
+  expect puzzles.all_plans(roomy).filter(picks => choices.is_shown_best(picks, prices)) == [best]
+}
+
+// These are too large to try every plan, so it's the check that judges them.
+test "the search's plan passes the check for a larger herd, with room to spare or not" (seed: u64) {
+  choices = puzzles.random_choices(seed, 40, 8, max_limit: 12)
+  (picks, prices) = propose(choices)
+  expect choices.is_shown_best(picks, prices)
+}
