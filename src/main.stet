@@ -8,6 +8,7 @@ import ./old_module
 import ./pedigree { Pedigree }
 import ./ranking
 import ./report
+import ./season
 
 // Plans alpaca matings from a folder of herd records.
 data Options {
@@ -18,8 +19,15 @@ data Options {
 type Command =
   | rank(female: Text)               // rank the available males for a female
   | pair(female: Text, male: Text)   // show one match, with every ancestor that the two share
+  | plan(females: List<Text>, Plan)  // give each female one sire or none, for a season
   | compare(female: Text?, Compare)  // compare the figures with the old module's
   | check                            // check the records
+
+data Plan {
+  per_male: season.PerMale = 10,  // the most females for a male with no max_females
+}
+
+Plan is cli.Cli { per_male as "--per-male N" }
 
 data Compare {
   time_limit: Duration = 10s,  // how long the old module may take
@@ -78,6 +86,11 @@ fn run(command: Command, herd: Pedigree) -> u8 {
       dam = herd.find(female, :female)
       sire = herd.find(male, :male)
       io.write_stdout(report.pair(herd, dam, ranking.judge(herd, Matrix.of(herd), sire, dam)))
+    }
+    :plan(females, options) => {
+      dams = season.females(herd, females)
+      plan = season.plan(herd, Matrix.of(herd), dams, options.per_male)
+      io.write_stdout(report.planned(herd, plan))
     }
     :compare(female, options) => {
       dam = female.map(asked => herd.find(asked, :female))

@@ -25,7 +25,7 @@ test "a loop stops the program, and is shown" with scenarios {
 
     """
   with_tool(() => {
-    for command in ["check", "rank Dot", "pair Dot Cain", "compare"] {
+    for command in ["check", "rank Dot", "pair Dot Cain", "plan", "compare"] {
       expect run_command("-r testdata/loop {command}") == CommandResult { exit_code: 1, stderr }
     }
   })
@@ -229,7 +229,7 @@ test "a row whose id is a stand-in is refused by every command" with scenarios {
     + "herd.csv:7: the id 'Unknown' is a stand-in for an unknown parent, "
     + "so remove the row or give the animal another id\n"
   with_tool(() => {
-    for command in ["check", "rank Luna", "pair Luna Moss", "compare", "compare Luna"] {
+    for command in ["check", "rank Luna", "pair Luna Moss", "plan", "compare", "compare Luna"] {
       expect run_command("-r testdata/unknown_row {command}")
         == CommandResult { exit_code: 1, stderr }
     }
@@ -240,7 +240,7 @@ test "a max_females that isn't a number is refused by every command" with scenar
   stderr = "alpaca: can't load the records: "
     + "herd.csv:3: max_females must be a whole number from 0 to 999 or blank, not 'n/a'\n"
   with_tool(() => {
-    for command in ["check", "rank Luna", "pair Luna Alder", "compare"] {
+    for command in ["check", "rank Luna", "pair Luna Alder", "plan", "compare"] {
       expect run_command("-r testdata/bad_limit {command}")
         == CommandResult { exit_code: 1, stderr }
     }
@@ -413,4 +413,177 @@ test "with no gap, the same two are unrelated, and there's no warning" with scen
     caution: "",
     doubt: "",
   })
+}
+
+test "a female gives way to one who has no other match" with scenarios {
+  stdout = """
+    Season plan. Females with a sire: 2 of 2.
+
+    Thin ancestry, his or hers: the true figure may be higher.
+    Female      Sire        Inbreeding  Verdict     Her ancestry  His ancestry
+    Bella (F1)  Birch (M2)     unknown  CAN'T TELL       2 of 14       2 of 14
+    Luna (F2)   Alder (M1)     unknown  CAN'T TELL       2 of 14       2 of 14
+
+    Each male's share.
+    Sire        Females  Limit
+    Alder (M1)        1      1
+    Birch (M2)        1      1
+
+    """
+  with_tool(() => {
+    expect run_command("-r testdata/one_good_match plan --per-male 1") == CommandResult { stdout }
+  })
+}
+
+test "a plan has as many well-recorded matches as it can" with scenarios {
+  stdout = """
+    Season plan. Females with a sire: 4 of 4.
+
+    Well recorded: three full generations are known on both sides.
+    Female        Sire          Inbreeding  Verdict              Her ancestry  His ancestry
+    Luna (H16)    Moss (H21)         3.12%  related                  14 of 14      14 of 14
+    Pepper (H18)  Zephyr (R15)       0.00%  unrelated on record      14 of 14      14 of 14
+    Fern (R16)    Orion (H17)        0.00%  unrelated on record      14 of 14      14 of 14
+
+    Thin ancestry, his or hers: the true figure may be higher.
+    Female       Sire         Inbreeding  Verdict     Her ancestry  His ancestry
+    Hazel (H15)  Flint (H22)     unknown  CAN'T TELL       6 of 14      10 of 14
+
+    Each male's share.
+    Sire          Females  Limit
+    Atlas (H13)         0      1
+    Orion (H17)         1      1
+    Comet (H19)         0      1
+    Jasper (H20)        0      1
+    Moss (H21)          1      1
+    Flint (H22)         1      1
+    Rowan (R13)         0      1
+    Zephyr (R15)        1      1
+
+    Not used, for an unknown parent: Ghost (H23), Rusty (H24)
+
+    """
+  with_tool(() => {
+    expect run_command("-r testdata/farm plan Pepper Luna Hazel Fern --per-male 1")
+      == CommandResult { stdout }
+  })
+}
+
+test "a plan has the lowest total inbreeding" with scenarios {
+  stdout = """
+    Season plan. Females with a sire: 2 of 2.
+
+    Thin ancestry, his or hers: the true figure may be higher.
+    Female      Sire            Inbreeding  Verdict     Her ancestry  His ancestry
+    Bella (F1)  Birch (M2)  at least 1.56%  related          4 of 14       4 of 14
+    Luna (F2)   Alder (M1)         unknown  CAN'T TELL       3 of 14       2 of 14
+
+    Each male's share.
+    Sire        Females  Limit
+    Alder (M1)        1      1
+    Birch (M2)        1      1
+
+    """
+  with_tool(() => {
+    expect run_command("-r testdata/lowest_total plan --per-male 1") == CommandResult { stdout }
+  })
+}
+
+test "a plan says who goes without and why, and which males aren't used" with scenarios {
+  stdout = """
+    Season plan. Females with a sire: 3 of 6.
+
+    Thin ancestry, his or hers: the true figure may be higher.
+    Female      Sire        Inbreeding  Verdict     Her ancestry  His ancestry
+    Bella (F1)  Alder (M1)     unknown  CAN'T TELL       2 of 14       2 of 14
+    Daisy (F2)  Alder (M1)     unknown  CAN'T TELL       0 of 14       2 of 14
+    Hazel (F3)  Birch (M2)     unknown  CAN'T TELL       2 of 14       2 of 14
+
+    Left without a sire.
+    Female       Why
+    Iris (F4)    no male is allowed
+    Luna (F5)    her allowed males are full
+    Willow (F7)  her allowed males are full
+
+    Each male's share.
+    Sire        Females  Limit
+    Alder (M1)        2      2
+    Birch (M2)        1      1
+    Cedar (M3)        0      0
+
+    Not used, for an unknown parent: Ghost (M4), Rusty (M5)
+
+    """
+  with_tool(() => {
+    expect run_command("-r testdata/own_limits plan --per-male 1") == CommandResult { stdout }
+  })
+}
+
+test "named females are planned once each, and the first by id chooses first" with scenarios {
+  stdout = """
+    Season plan. Females with a sire: 3 of 3.
+
+    Thin ancestry, his or hers: the true figure may be higher.
+    Female       Sire        Inbreeding  Verdict     Her ancestry  His ancestry
+    Bella (F10)  Birch (M2)     unknown  CAN'T TELL       0 of 14       4 of 14
+    Daisy (F2)   Alder (M1)     unknown  CAN'T TELL       0 of 14       2 of 14
+    Luna (F9)    Alder (M1)     unknown  CAN'T TELL       0 of 14       2 of 14
+
+    Each male's share.
+    Sire        Females  Limit
+    Alder (M1)        2     10
+    Birch (M2)        1      1
+
+    """
+  with_tool(() => {
+    expect run_command("-r testdata/named_females plan luna Daisy Bella F9")
+      == CommandResult { stdout }
+  })
+}
+
+test "a female whose only match is CLOSE goes without" with scenarios {
+  stdout = """
+    Season plan. Females with a sire: 0 of 1.
+
+    Left without a sire.
+    Female     Why
+    Luna (F1)  no male is allowed
+
+    Each male's share.
+    Sire         Females  Limit
+    Jasper (M1)        0     10
+
+    """
+  with_tool(() => {
+    expect run_command("-r testdata/only_a_cousin plan") == CommandResult { stdout }
+  })
+}
+
+test "a female whom rank would refuse is refused, with no plan" with scenarios {
+  stderr = "alpaca: there's no female with the id or name 'Alder'\n"
+  with_tool(() => {
+    expect run_command("-r testdata/one_good_match plan Bella Alder")
+      == CommandResult { exit_code: 2, stderr }
+  })
+}
+
+test "--per-male is from 1 to 999" with scenarios {
+  with_tool(() => {
+    for limit in ["0", "1000", "-1", "1.5", "1e2", "0x10", "1_0", "ten", ""] {
+      expect run_command("-r testdata/farm plan --per-male={limit}")
+        is CommandResult { exit_code: 2, stdout: "", .. }
+    }
+
+    most = run_command("-r testdata/only_a_cousin plan --per-male 999")
+    expect most.stdout.ends_with("0    999\n")
+  })
+}
+
+test "a plan with no females and no males is only its count" with scenarios {
+  with OldModule = FakeOldModule {} {
+    with_tool(() => {
+      expect run_command("-r herd plan")
+        == CommandResult { stdout: "Season plan. Females with a sire: 0 of 0.\n" }
+    })
+  }
 }

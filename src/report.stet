@@ -7,6 +7,7 @@ import ./kinship
 import ./old_module { Record, Sex }
 import ./pedigree { Link, NotFound, Pedigree, Problem }
 import ./ranking { Evidence, Match, Verdict }
+import ./season { Plan }
 
 const ancestors_per_row = 3
 
@@ -186,6 +187,87 @@ pub fn pair(herd: Pedigree, dam: Size, judged: Match) -> Text {
   text.add("{caution(judged.evidence)}\n{shared_table(herd, sire, dam)}")
   prove appears_at(text.bytes, caution(judged.evidence).bytes, caution_at)
   text
+}
+
+// A titled table, or nothing if it has no rows.
+fn section(title: Str, columns: [(Str, unicode.Align)], rows: [List<Text>]) -> Text {
+  if rows.is_empty() { return "" }
+  cells = [columns.map(column => Text(column.0))] + rows
+  "\n{title}\n{unicode.format_table(cells, columns.map(column => column.1))}"
+}
+
+fn planned_matches(herd: Pedigree, plan: Plan, evidence: Evidence) -> Text {
+  var rows = List<List<Text>>()
+  for female, dam in plan.dams {
+    if plan.match_for(female) is some(judged) and judged.evidence == evidence {
+      rows.push([
+        label_at(herd, dam),
+        label_at(herd, judged.sire),
+        figure(judged),
+        verdict_text(judged.verdict),
+        known_ancestors(herd, dam),
+        known_ancestors(herd, judged.sire),
+      ])
+    }
+  }
+
+  section(
+    heading(evidence),
+    [
+      ("Female", :left),
+      ("Sire", :left),
+      ("Inbreeding", :right),
+      ("Verdict", :left),
+      ("Her ancestry", :right),
+      ("His ancestry", :right),
+    ],
+    rows,
+  )
+}
+
+fn left_without(herd: Pedigree, plan: Plan) -> Text {
+  var rows = List<List<Text>>()
+  for female, dam in plan.dams {
+    if plan.match_for(female) is none {
+      has_none = plan.choices.allowed[female].is_empty()
+      rows.push([
+        label_at(herd, dam),
+        if has_none { "no male is allowed" } else { "her allowed males are full" },
+      ])
+    }
+  }
+
+  section("Left without a sire.", [("Female", :left), ("Why", :left)], rows)
+}
+
+fn shares(herd: Pedigree, plan: Plan) -> Text {
+  var rows = List<List<Text>>(), unused = List<Text>()
+  for male in season.by_id(herd, at => ranking.is_candidate(herd.animals[at])) {
+    if herd.animals[male].sire is none or herd.animals[male].dam is none {
+      unused.push(label_at(herd, male))
+    } else {
+      share = plan.choices.share(plan.picks, male)
+      rows.push([label_at(herd, male), "{share}", "{plan.choices.limits[male]}"])
+    }
+  }
+
+  text =
+    section("Each male's share.", [("Sire", :left), ("Females", :right), ("Limit", :right)], rows)
+  if unused.is_empty() { return text }
+  "{text}\nNot used, for an unknown parent: {unused.join(", ")}\n"
+}
+
+pub fn planned(herd: Pedigree, plan: Plan) -> Text {
+  var with_sire = 0
+  for female in 0..plan.dams.size {
+    if plan.match_for(female) is not none { with_sire += 1 }
+  }
+
+  "Season plan. Females with a sire: {with_sire} of {plan.dams.size}.\n"
+    + planned_matches(herd, plan, :full)
+    + planned_matches(herd, plan, :thin)
+    + left_without(herd, plan)
+    + shares(herd, plan)
 }
 
 table outcome_text(outcome: Outcome) -> Str {

@@ -10,6 +10,8 @@ pub type PerMale = Int where 1 <= it <= 999
 // The choices and the picks are in the same order as `dams`.
 pub data Plan { dams: List<Size>, choices: Choices, picks: List<Size> }
 
+pub fn Plan.match_for(self, female: Int) -> Match? { @choices.picked(female, @picks[female]) }
+
 // The positions of the animals that pass a test, in order of id.
 pub fn by_id(herd: Pedigree, is_wanted: fn(Size) -> Bool) -> List<Size> {
   var wanted = List<Size>()

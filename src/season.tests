@@ -21,8 +21,7 @@ fn sires(records: [Record], dams: [Text], per_male: PerMale) -> List<Text> {
   herd = Pedigree.check(records)
   made = plan(herd, Matrix.of(herd), females(herd, dams), per_male)
   List.filled_by(dams.size, at => {
-    made.choices.picked(at, made.picks[at]).map(judged => herd.animals[judged.sire].record.id)
-      else "-"
+    made.match_for(at).map(judged => herd.animals[judged.sire].record.id) else "-"
   })
 }
 

@@ -5,7 +5,7 @@ set -eu
 farm=$(dirname "$0")/../testdata/farm
 
 answers() {
-  for command in check 'rank Luna' 'pair Luna Rusty' compare 'compare Luna'; do
+  for command in check 'rank Luna' 'pair Luna Rusty' plan compare 'compare Luna'; do
     "$PROGRAM" --records "$1" $command
   done
 }

@@ -1,0 +1,16 @@
+id,name,sex,sire,dam,available
+F1,Bella,F,S1,D1,
+F2,Luna,F,S2,D2,
+M1,Alder,M,S3,D3,
+M2,Birch,M,S4,D4,
+S1,,M,P1,,no
+P1,,M,G1,,no
+S4,,M,G1,,no
+S2,,M,G2,,no
+D4,,F,G2,,no
+G1,,M,,,no
+G2,,M,,,no
+S3,,M,,,no
+D1,,F,,,no
+D2,,F,,,no
+D3,,F,,,no
