@@ -69,6 +69,33 @@ fn random_parent(edit rng: random.Rng, ids: [Text]) -> Text? {
   ids[max(rng.below(ids.size), rng.below(ids.size))]
 }
 
+// Four generations, each bred from the last, and wide enough that many matches are allowed. Only
+// the youngest are available, about four of each sex, and any animal may have a limit.
+pub fn breeding_herd(seed: u64) -> List<Record> {
+  var rng = random.new(seed), records = List<Record>()
+  width = 10 + rng.below(15)
+  for generation in 0..4 {
+    for n in 0..if generation == 3 { 4 } else { width } {
+      for sex in Sex.all {
+        is_founder = generation == 0
+        sire = "male{rng.below(width) * 4 + generation - 1}"
+        dam = "female{rng.below(width) * 4 + generation - 1}"
+        records.push(Record {
+          id: "{sex.name}{n * 4 + generation}",
+          sex,
+          sire: if is_founder or rng.below(30) == 0 { none } else { sire },
+          dam: if is_founder or rng.below(30) == 0 { none } else { dam },
+          is_available: generation == 3 and rng.below(8) > 0,
+          max_females: if rng.below(4) == 0 { u16(rng.below(4)) } else { none },
+        })
+      }
+    }
+  }
+
+  rng.shuffle(edit records)
+  records
+}
+
 // The ids of an animal and of all its ancestors, worked out plainly from the records.
 pub fn lineage(records: [Record], id: Str) -> Set<Text> {
   record = records.first_where(record => record.id == id) else panic("{id} has a record")

@@ -357,6 +357,18 @@ fn expect_wording(records: [Record], coefficient: F64, wording: Wording) {
       expect heading == wording.heading
       expect row.words().list().join(" ").contains("his1 {wording.figure} {wording.verdict} ")
 
+      // A plan words the match alike, if it's allowed.
+      plan = run_command("-r herd plan her1").stdout.lines()
+      if wording.verdict == "CLOSE" or wording.heading.starts_with("Unknown parent") {
+        expect plan[4].ends_with("no male is allowed")
+      } else {
+        expect plan[2] == wording.heading
+        expect plan[4].words()
+          .list()
+          .join(" ")
+          .starts_with("her1 his1 {wording.figure} {wording.verdict} ")
+      }
+
       compared = run_command("-r herd compare her1").stdout.lines()
       expect compared[0].ends_with("a 0 doesn't mean that a match is safe.")
       expect compared[3].starts_with("his1 ") and compared[3].ends_with("  agree{wording.doubt}")

@@ -87,15 +87,19 @@ const headings: List<Text> = [
   "Unknown parent: not ranked, as any of these may be her close relative.",
 ]
 
-// The lines of `rank`, with one space between columns.
-pub fn rank(records: [Record], dam: Str) -> List<Text> {
-  pairings = records
+// Every available male, in the order that he has within his group.
+fn in_order(records: [Record], dam: Str) -> List<Pairing> {
+  records
     .filter(record => record.sex is :male and record.is_available)
     .map(record => pairing(records, record.id, dam))
     .sorted_by(each => {
       (each.coefficient, -known(records, each.sire), generation(records, each.sire), each.sire[..])
     })
+}
 
+// The lines of `rank`, with one space between columns.
+pub fn rank(records: [Record], dam: Str) -> List<Text> {
+  pairings = in_order(records, dam)
   if pairings.is_empty() { return ["No male is available for {dam}."] }
 
   var lines: List<Text> = [
@@ -152,4 +156,77 @@ pub fn pair(records: [Record], sire: Str, dam: Str) -> List<Text> {
   }
 
   lines
+}
+
+fn allowed(records: [Record], dam: Str) -> List<Pairing> {
+  in_order(records, dam)
+    .filter(each => each.group < 2 and not each.verdict().contains("CLOSE"))
+    .sorted_by(each => each.group)
+}
+
+fn limit(records: [Record], sire: Str, per_male: Int) -> Int {
+  record_of(records, sire).max_females.map(own => Int(own)) else per_male
+}
+
+// Tries every plan. They're listed in the order of the last aim, and the sort is stable.
+fn best_plan(records: [Record], dams: [Text], per_male: Int) -> List<(Text, Pairing)> {
+  var plans: List<List<(Text, Pairing)>> = [[]]
+  for dam in dams {
+    hers = allowed(records, dam)
+    plans = plans.flat_map(so_far => {
+      with_room = hers.filter(each => {
+        so_far.count(made => made.1.sire == each.sire) < limit(records, each.sire, per_male)
+      })
+
+      with_room.map(each => so_far + [(dam, each)]) + [so_far]
+    })
+  }
+
+  plans.sorted_by(each => {
+    (-each.size, each.count(made => made.1.group == 1), each.sum(made => made.1.coefficient))
+  })[0]
+}
+
+fn titled(title: Str, columns: Str, rows: [Text]) -> List<Text> {
+  if rows.is_empty() { [] } else { [Text(""), Text(title), Text(columns)] + rows }
+}
+
+// The lines of `plan` with no female named, with one space between columns.
+pub fn plan(records: [Record], per_male: Int) -> List<Text> {
+  available = records.filter(record => record.is_available).sorted_by(record => record.id[..])
+  dams = available.filter(record => record.sex is :female).map(record => record.id)
+  males = available.filter(record => record.sex is :male).map(record => record.id)
+  best = best_plan(records, dams, per_male)
+
+  var lines: List<Text> = ["Season plan. Females with a sire: {best.size} of {dams.size}."]
+  for group in 0..2 {
+    rows = best.filter(made => made.1.group == group).map(((dam, each)) => {
+      counts = "{known(records, dam)} of 14 {known(records, each.sire)} of 14"
+      "{dam} {each.sire} {each.figure()} {each.verdict()} {counts}"
+    })
+
+    lines += titled(
+      headings[group],
+      "Female Sire Inbreeding Verdict Her ancestry His ancestry",
+      rows,
+    )
+  }
+
+  without = dams.filter(dam => not best.any(made => made.0 == dam)).map(dam => {
+    has_none = allowed(records, dam).is_empty()
+    if has_none { "{dam} no male is allowed" } else { "{dam} her allowed males are full" }
+  })
+
+  shares = males.filter(sire => parents(records, sire).size == 2).map(sire => {
+    "{sire} {best.count(made => made.1.sire == sire)} {limit(records, sire, per_male)}"
+  })
+
+  lines += titled("Left without a sire.", "Female Why", without)
+  lines += titled("Each male's share.", "Sire Females Limit", shares)
+  unused = males.filter(sire => parents(records, sire).size < 2)
+  if unused.is_empty() {
+    lines
+  } else {
+    lines + ["", "Not used, for an unknown parent: {unused.join(", ")}"]
+  }
 }

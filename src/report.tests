@@ -49,6 +49,29 @@ test "rank and pair print what a plain model does" (seed: u64, size: HerdSize, c
   }
 }
 
+fn plan_text(records: [Record], per_male: season.PerMale) -> Text {
+  herd = Pedigree.check(records)
+  planned(herd, season.plan(herd, Matrix.of(herd), season.females(herd, []), per_male))
+}
+
+test "plan prints what a plain model does, for any order of the records" (
+  seed: u64,
+  is_tight: Bool,
+) {
+  set_time_limit(120s)
+  records = herds.breeding_herd(seed)
+  per_male = if is_tight { 1 } else { 2 }
+  text = plan_text(records, per_male)
+  expect squeezed(text) == model.plan(records, per_male)
+  expect plan_text(records.reversed(), per_male) == text
+}
+
+test "a plan doesn't let a name steer the terminal" {
+  records = [male("s"), female("d"), male("m", "s", "d"), female("f")]
+  expect not plan_text(records.map(record => Record { ..record, name: "\x1b[2J" }), 1)
+    .contains("\x1b")
+}
+
 test "pair lists every shared ancestor, however many there are" {
   herd = Pedigree.check(herds.sibling_line(600))
   dam = herds.position(herd, "f600")
