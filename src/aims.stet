@@ -1,10 +1,61 @@
 // What makes one way of sharing out the males better than another.
+part proofs/aims
+
 import ./ranking { Match }
 
 // `allowed` has each female's matches, in the order of her ranking, and `limits` has the most
 // females that each animal of the pedigree may have. A plan is a list of picks, one for each
 // female. A pick is a place among her matches, or the place after the last if she goes without.
 pub data Choices { allowed: List<List<Match>>, limits: List<Size> }
+  where every matches in allowed {
+    every judged in matches { judged.sire < limits.size }
+  }
+
+// The match that a plan gives a female.
+pub spec fn Choices.given(self, picks: [Size], female: Int) -> Match? {
+  if not (0 <= female < min(picks.size, @allowed.size)) { return none }
+  @allowed[female].get(picks[female])
+}
+
+spec fn Choices.females(self) -> [Int] { range_list(0, @allowed.size) }
+
+pub spec fn Choices.females_of(self, picks: [Size], male: Int) -> Int {
+  @females().count(female => @given(picks, female) is some(judged) and judged.sire == male)
+}
+
+pub spec fn Choices.is_within_limits(self, picks: [Size]) -> Bool {
+  picks.size == @allowed.size
+    and every female, pick in picks { pick <= @allowed[female].size }
+    and every male, limit in @limits { @females_of(picks, male) <= limit }
+}
+
+spec fn Choices.with_sire(self, picks: [Size]) -> Int {
+  @females().count(female => @given(picks, female) is not none)
+}
+
+spec fn Choices.thin_matches(self, picks: [Size]) -> Int {
+  @females().count(female => @given(picks, female) is some(judged) and judged.evidence is :thin)
+}
+
+spec fn Choices.inbreeding(self, picks: [Size]) -> Int {
+  @females().sum(female => @given(picks, female)?.inbreeding else 0)
+}
+
+// The breeder's four aims, each only breaking ties in those before it.
+spec fn Choices.is_better(self, a: [Size], b: [Size]) -> Bool {
+  if @with_sire(a) != @with_sire(b) { return @with_sire(a) > @with_sire(b) }
+  if @thin_matches(a) != @thin_matches(b) { return @thin_matches(a) < @thin_matches(b) }
+  if @inbreeding(a) != @inbreeding(b) { return @inbreeding(a) < @inbreeding(b) }
+  any female in 0..min(a.size, b.size) {
+    a[female] < b[female] and every earlier in 0..female { a[earlier] == b[earlier] }
+  }
+}
+
+pub spec fn Choices.is_best(self, picks: [Size]) -> Bool {
+  @is_within_limits(picks) and every other: List<Size> {
+    if @is_within_limits(other) { not @is_better(other, picks) }
+  }
+}
 
 pub fn Choices.picked(self, female: Int, pick: Int) -> Match? { @allowed[female].get(pick) }
 
@@ -14,7 +65,7 @@ const herd_aims = 3
 pub fn Choices.aim_count(self) -> Int { herd_aims + @allowed.size }
 
 // What one pick costs by one aim. The best plan has the lowest total by the first aim that differs.
-pub fn Choices.cost(self, aim: Int, female: Int, pick: Int) -> Int {
+pub fn Choices.cost(self, aim: Size, female: Int, pick: Int) -> Int {
   if aim >= herd_aims {
     return if aim - herd_aims == female { pick } else { 0 }
   }
@@ -28,15 +79,22 @@ pub fn Choices.cost(self, aim: Int, female: Int, pick: Int) -> Int {
 }
 
 // A pick's cost by one aim, with the price that the aim puts on its male.
-pub fn Choices.priced(self, aim: Int, prices: [i128], female: Int, pick: Int) -> i128 {
+pub fn Choices.priced(self, aim: Size, prices: [i128], female: Int, pick: Int) -> i128 {
+  claim result == @exact_price(aim, prices, female, pick)
+
   price = if @picked(female, pick) is some(judged) { prices[judged.sire] } else { 0 }
   price + @cost(aim, female, pick)
 }
 
 // How many females a male has.
 pub fn Choices.share(self, picks: [Size], male: Int) -> Int {
+  claim if picks.size == @allowed.size { result == @females_of(picks, male) }
+
   var count = 0
   for female, pick in picks {
+    invariant count == range_list(0, female)
+      .count(each => @given(picks, each) is some(judged) and judged.sire == male)
+
     if @picked(female, pick) is some(judged) and judged.sire == male { count += 1 }
   }
 
@@ -47,8 +105,14 @@ pub fn Choices.share(self, picks: [Size], male: Int) -> Int {
 // to the limits, each female has her cheapest pick at those prices, and only full males have a
 // price.
 pub fn Choices.is_shown_best(self, picks: [Size], prices: [List<i128>]) -> Bool {
+  claim if result { @is_best(picks) }
+
   if picks.size != @allowed.size or prices.size != @aim_count() { return false }
   for male, limit in @limits {
+    invariant every earlier in 0..male {
+      @females_of(picks, earlier) <= @limits[earlier] and @is_priced_fairly(picks, prices, earlier)
+    }
+
     share = @share(picks, male)
     if share > limit { return false }
     if prices.find_where(row => row[male] != 0) is some(aim) {
@@ -57,17 +121,35 @@ pub fn Choices.is_shown_best(self, picks: [Size], prices: [List<i128>]) -> Bool 
   }
 
   for female, own in picks {
+    invariant every earlier in 0..female {
+      picks[earlier] <= @allowed[earlier].size and every pick in 0..=@allowed[earlier].size {
+        @is_no_cheaper(prices, earlier, pick, picks[earlier])
+      }
+    }
+
     if own > @allowed[female].size { return false }
-    for pick in 0..=@allowed[female].size {
+    for pick in 0..@allowed[female].size + 1 {
+      invariant every earlier in 0..pick { @is_no_cheaper(prices, female, earlier, own) }
+
       if @is_cheaper(prices, female, pick, own) { return false }
     }
+  }
+
+  prove every other: List<Size> {
+    if @is_within_limits(other) { not @is_better(other, picks) }
+  } by {
+    none_is_better(self, picks, prices, other)
   }
 
   true
 }
 
 fn Choices.is_cheaper(self, prices: [List<i128>], female: Int, pick: Int, own: Int) -> Bool {
+  claim result or @is_no_cheaper(prices, female, pick, own)
+
   for aim, row in prices {
+    invariant every earlier in 0..aim { @extra(prices, earlier, female, pick, own) == 0 }
+
     extra = @priced(aim, row, female, pick) - @priced(aim, row, female, own)
     if extra != 0 { return extra < 0 }
   }

@@ -29,6 +29,8 @@ fn male_for(choices: Choices, female: Size, pick: Size) -> Size {
 }
 
 pub fn best_picks(choices: Choices) -> List<Size> {
+  claim choices.is_best(result)
+
   (picks, prices) = propose(choices)
   if not choices.is_shown_best(picks, prices) { panic("the search ends with the best plan") }
   picks
@@ -63,7 +65,7 @@ fn Search.new(choices: Choices) -> Search {
 }
 
 // Returns each male's price.
-fn Search.optimize(edit self, choices: Choices, aim: Int) -> List<i128> {
+fn Search.optimize(edit self, choices: Choices, aim: Size) -> List<i128> {
   var prices = List.filled(@surplus.size, i128(0))
   for female in 0..@picks.size {
     own = @picks[female]
@@ -99,7 +101,7 @@ fn Search.make(edit self, move: Move, to: Size) {
 fn Search.each_move(
   self,
   choices: Choices,
-  aim: Int,
+  aim: Size,
   prices: [i128],
   from: Size,
   visit: fn(Move, Size, i128),
@@ -122,7 +124,7 @@ fn Search.each_move(
 
 // Makes the cheapest chain of moves from a male with a surplus to one who's short. The prices keep
 // any move from costing less than nothing, so Dijkstra's algorithm finds it.
-fn Search.relieve(edit self, choices: Choices, aim: Int, edit prices: List<i128>, start: Size) {
+fn Search.relieve(edit self, choices: Choices, aim: Size, edit prices: List<i128>, start: Size) {
   var distances = List.filled(prices.size, i128.max_value())
   var arrivals = List<Move?>.filled(prices.size, none)
   var waiting = List<Size>(), passed = List<Size>(), male = start
@@ -149,7 +151,7 @@ fn Search.relieve(edit self, choices: Choices, aim: Int, edit prices: List<i128>
   }
 }
 
-fn Search.keep_ties(edit self, choices: Choices, aim: Int, prices: [i128]) {
+fn Search.keep_ties(edit self, choices: Choices, aim: Size, prices: [i128]) {
   for female, own in @picks {
     paid = choices.priced(aim, prices, female, own)
     @open_picks[female].retain(pick => choices.priced(aim, prices, female, pick) == paid)
