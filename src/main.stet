@@ -58,6 +58,16 @@ fn run(command: Command, herd: Pedigree) -> u8 {
     }
   }
 
+  claim if succeeds and command is :plan(females, options) {
+    any report.planned(_, shown) returned text {
+      io.printed() == text.bytes
+        and shown.dams == season.females(herd, females)
+        and any season.plan(_, _, _, per_male) returned made {
+          per_male == options.per_male and made == shown
+        }
+    }
+  }
+
   // A comparison covers every mating, and its report and its exit code cover every row.
   claim if succeeds and command is :compare(female, _) {
     any comparison.compare(_, cases, _) returned rows {

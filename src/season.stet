@@ -1,6 +1,7 @@
 // Plans a season: which females are in it, which males each may have, and who gets whom.
 import ./aims { Choices }
-import ./kinship { Matrix }
+import ./kinship { Matrix, textbook }
+import ./old_module { Record }
 import ./pedigree { Pedigree }
 import ./ranking { Match }
 import ./search
@@ -12,8 +13,20 @@ pub data Plan { dams: List<Size>, choices: Choices, picks: List<Size> }
 
 pub fn Plan.match_for(self, female: Int) -> Match? { @choices.picked(female, @picks[female]) }
 
+spec fn is_in_order_of_id(herd: Pedigree, animals: [Size]) -> Bool {
+  every at in animals { at < herd.animals.size } and every i in 0..animals.size {
+    every j in i..animals.size {
+      herd.animals[animals[i]].record.id <= herd.animals[animals[j]].record.id
+    }
+  }
+}
+
 // The positions of the animals that pass a test, in order of id.
 pub fn by_id(herd: Pedigree, is_wanted: fn(Size) -> Bool) -> List<Size> {
+  claim every at in result { at < herd.animals.size }
+  claim every at in 0..herd.animals.size { result.count_of(at) == Int(is_wanted(at)) }
+  claim is_in_order_of_id(herd, result)
+
   var wanted = List<Size>()
   for at in 0..herd.animals.size {
     if is_wanted(at) { wanted.push(at) }
@@ -24,6 +37,18 @@ pub fn by_id(herd: Pedigree, is_wanted: fn(Size) -> Bool) -> List<Size> {
 
 // The females who were asked for, or with none, all who are available.
 pub fn females(herd: Pedigree, asked: [Text]) -> List<Size> {
+  claim if succeeds { is_in_order_of_id(herd, result) }
+  claim if succeeds {
+    every at, animal in herd.animals {
+      result.count_of(at)
+        == if asked.is_empty() {
+          Int(animal.record.sex is :female and animal.record.is_available)
+        } else {
+          Int(any female in asked { herd.find(female, :female) == at })
+        }
+    }
+  }
+
   named = asked.map(female => herd.find(female, :female))
   by_id(herd, at => {
     record = herd.animals[at].record
@@ -35,11 +60,70 @@ fn is_allowed(judged: Match) -> Bool {
   judged.evidence is not :unknown_parent and judged.verdict is :unrelated | :cannot_tell | :related
 }
 
+// He's available, his record names both parents, and their cria would be under 6.25% inbred.
+spec fn may_cover(herd: Pedigree, sire: Int, dam: Int) -> Bool {
+  0 <= sire < herd.animals.size
+    and herd.animals[sire].record
+      is Record { sex: :male, is_available: true, sire: some(_), dam: some(_), .. }
+    and textbook(herd, sire, dam) * 10_000 < 625 * kinship.one
+}
+
+// These are all the matches that a female may have, as `pair` judges them.
+spec fn are_all_allowed(matches: [Match], herd: Pedigree, dam: Int) -> Bool {
+  every judged in matches {
+    may_cover(herd, judged.sire, dam) and ranking.is_right(judged, herd, dam)
+  }
+    and every sire in 0..herd.animals.size {
+      if may_cover(herd, sire, dam) {
+        any judged in matches { judged.sire == sire }
+      }
+    }
+}
+
+fn allowed_for(herd: Pedigree, matrix: Matrix, dam: Size) -> List<Match> {
+  proved require matrix.is_for(herd)
+  claim are_all_allowed(result, herd, dam)
+
+  ranked = ranking.rank(herd, matrix, dam)
+  prove every judged in ranked { is_allowed(judged) == may_cover(herd, judged.sire, dam) }
+  prove every sire in 0..herd.animals.size {
+    if may_cover(herd, sire, dam) {
+      any judged in ranked { judged.sire == sire }
+    }
+  } by {
+    count_range(ranked, each => each.sire == sire)
+  }
+
+  proof filter_is(ranked, is_allowed)
+  ranked.filter(is_allowed)
+}
+
 pub fn plan(herd: Pedigree, matrix: Matrix, dams: [Size], per_male: PerMale) -> Plan {
   proved require matrix.is_for(herd)
+  claim result.dams == dams and result.choices.is_best(result.picks)
+  claim result.choices.allowed.size == dams.size
+    and every female, matches in result.choices.allowed {
+      are_all_allowed(matches, herd, dams[female])
+        and matches == ranking.rank(herd, matrix, dams[female]).filter(is_allowed)
+    }
+
+  claim result.choices.limits.size == herd.animals.size and every male, animal in herd.animals {
+    result.choices.limits[male] == (animal.record.max_females else per_male)
+  }
+
+  // The harm: a male is overworked, or a female is sent to one who's gone, unknown or close kin.
+  claim every male, animal in herd.animals {
+    result.choices.females_of(result.picks, male) <= (animal.record.max_females else per_male)
+  }
+
+  claim every female, dam in dams {
+    if result.match_for(female) is some(judged) {
+      may_cover(herd, judged.sire, dam) and ranking.is_right(judged, herd, dam)
+    }
+  }
 
   choices = Choices {
-    allowed: dams.map(dam => ranking.rank(herd, matrix, dam).filter(is_allowed)),
+    allowed: dams.map(dam => allowed_for(herd, matrix, dam)),
     limits: herd.animals.map(animal => {
       if animal.record.max_females is some(own) { Size(own) } else { per_male }
     }),
