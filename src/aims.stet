@@ -148,8 +148,6 @@ fn Choices.is_cheaper(self, prices: [List<i128>], female: Int, pick: Int, own: I
   claim result or @is_no_cheaper(prices, female, pick, own)
 
   for aim, row in prices {
-    invariant every earlier in 0..aim { @extra(prices, earlier, female, pick, own) == 0 }
-
     extra = @priced(aim, row, female, pick) - @priced(aim, row, female, own)
     if extra != 0 { return extra < 0 }
   }

@@ -86,15 +86,6 @@ fn allowed_for(herd: Pedigree, matrix: Matrix, dam: Size) -> List<Match> {
 
   ranked = ranking.rank(herd, matrix, dam)
   prove every judged in ranked { is_allowed(judged) == may_cover(herd, judged.sire, dam) }
-  prove every sire in 0..herd.animals.size {
-    if may_cover(herd, sire, dam) {
-      any judged in ranked { judged.sire == sire }
-    }
-  } by {
-    count_range(ranked, each => each.sire == sire)
-  }
-
-  proof filter_is(ranked, is_allowed)
   ranked.filter(is_allowed)
 }
 

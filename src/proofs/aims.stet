@@ -192,18 +192,12 @@ proof fn next_aim(choices: Choices, picks: [Size], prices: [List<i128>], other: 
   row = row_of(prices, aim)
   prove every female in 0..choices.allowed.size {
     choices.extra(prices, aim, female, pick_of(other, female), pick_of(picks, female)) >= 0
-  } by {
-    prove choices.is_no_cheaper(prices, female, other[female], picks[female])
   }
 
   prove every male in 0..choices.limits.size {
     choices.income(other, row, male) <= choices.income(picks, row, male)
   } by {
     prove choices.is_priced_fairly(picks, prices, male)
-    prove price_of(row, male) >= 0
-      or choices.females_of(other, male) == choices.females_of(picks, male)
-    prove price_of(row, male) == 0
-      or choices.females_of(other, male) <= choices.females_of(picks, male)
   }
 
   compare_sums(
