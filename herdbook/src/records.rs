@@ -100,7 +100,9 @@ fn parse_max_females(cell: &str) -> Result<Option<u16>, String> {
     // `parse` alone would accept a plus sign.
     match cell.parse() {
         Ok(limit @ 0..=999) if cell.bytes().all(|byte| byte.is_ascii_digit()) => Ok(Some(limit)),
-        _ => Err(format!("max_females must be a whole number from 0 to 999 or blank, not '{cell}'")),
+        _ => {
+            Err(format!("max_females must be a whole number from 0 to 999 or blank, not '{cell}'"))
+        }
     }
 }
 
