@@ -1,15 +1,16 @@
 # Alpaca Mating Planner
 
 Ranks possible sires for an alpaca by how inbred the cria (her baby) would be, and names the
-ancestors that each one shares with her. The herd's older Rust module loads the records, in a
-sandbox confined to the records folder. A kinship matrix gives the figures, and can be compared with
-the old module's recursion.
+ancestors that each one shares with her. It can also share the males out for a whole season. The
+herd's older Rust module loads the records, in a sandbox confined to the records folder. A kinship
+matrix gives the figures, and can be compared with the old module's recursion.
 
 ## Running it
 Build it with `stet build`, which needs cargo. Keep tmp/main.foreign beside tmp/main.
 
     tmp/main --records testdata/farm rank Luna        # every available male, best first
     tmp/main --records testdata/farm pair Luna Moss   # one match, with every shared ancestor
+    tmp/main --records testdata/farm plan             # one sire or none for every available female
     tmp/main --records testdata/farm compare          # each animal's inbreeding, new and old
     tmp/main --records testdata/farm compare Luna --time-limit 30s   # the same for her matches
     tmp/main --records testdata/loop check            # only check the records; these have a loop
@@ -29,6 +30,8 @@ seconds by default), as it may beyond ten or so full generations.
 - The planner is for a herd and its ancestors, and not a whole registry. Even `pair` fills in the
   whole matrix, which grows with the square of the herd and takes 10 GB for 50,000 animals. Ranking
   took about a second and 400 MB for 10,000, and 20 seconds and 3.5 GB for 30,000.
+- A plan ranks every available male for each of its females. In records of 3,000 animals, that took
+  a fifth of a second for 300 females and 30 males, and about a minute with nobody marked `no`.
 - If the old module's process is killed from outside, `compare` stops with no rows, and exits with 101.
 - The sandbox leaves the system's own folders, such as /usr, readable. The loader doesn't read there,
   but only its own code keeps it from private files that you put in one.
@@ -41,8 +44,10 @@ Every `.csv` file in the folder is read, as UTF-8. Files, rows and columns may b
     H23,Ghost,M,,,yes
 
 `sire` and `dam` are ids, or blank if unknown, and every known parent needs a row. Put `no` under
-`available` for a male who's gelded, sold or dead. The `name` and `available` columns are optional,
-and other columns are ignored.
+`available` for a male who's gelded, sold or dead. A `max_females` column may give a male his own
+limit for a season: a whole number from 0 to 999, in digits alone, or a blank. A female's number
+means nothing, and anything else there is refused by every command. The `name`, `available` and
+`max_females` columns are optional, and other columns are ignored.
 
 Eight words are stand-ins, in any mix of capitals: `unknown`, `unk`, `none`, `n/a`, `na`, `?`, `-`
 and `0`. A `sire` or `dam` that's just a stand-in means what a blank means, and needs no row. A row
@@ -69,6 +74,51 @@ Within a group, the lowest figure comes first. Males with the same figure and ve
 ancestry count, highest first, then by generation, oldest first, and then by id. Figures are compared
 before they're rounded, so two that print alike may still differ.
 
+## Planning a season
+`plan [FEMALE...] [--per-male N]` gives each female one sire or none. With no female named, it plans
+all who aren't marked `no` under `available`, so **mark ancestors and crias `no` to keep them out,**
+males and females alike. Otherwise it plans just those named, even if they're marked `no`.
+
+    tmp/main --records testdata/farm plan Pepper Luna Hazel Fern --per-male 1
+
+    Season plan. Females with a sire: 4 of 4.
+
+    Well recorded: three full generations are known on both sides.
+    Female        Sire          Inbreeding  Verdict              Her ancestry  His ancestry
+    Luna (H16)    Moss (H21)         3.12%  related                  14 of 14      14 of 14
+    Pepper (H18)  Zephyr (R15)       0.00%  unrelated on record      14 of 14      14 of 14
+    Fern (R16)    Orion (H17)        0.00%  unrelated on record      14 of 14      14 of 14
+
+    Thin ancestry, his or hers: the true figure may be higher.
+    Female       Sire         Inbreeding  Verdict     Her ancestry  His ancestry
+    Hazel (H15)  Flint (H22)     unknown  CAN'T TELL       6 of 14      10 of 14
+
+    Each male's share.
+    Sire          Females  Limit
+    Atlas (H13)         0      1
+    Orion (H17)         1      1
+    Comet (H19)         0      1
+    Jasper (H20)        0      1
+    Moss (H21)          1      1
+    Flint (H22)         1      1
+    Rowan (R13)         0      1
+    Zephyr (R15)        1      1
+
+    Not used, for an unknown parent: Ghost (H23), Rusty (H24)
+
+A male has at most `--per-male` females, which is from 1 to 999, and 10 by default. His own
+`max_females` replaces that, whether it's higher or lower. He's *allowed* for a female if he's
+available, both his parents are known, and the match isn't CLOSE or VERY CLOSE. Only allowed matches
+are used, so a female may be listed as left without a sire, with "no male is allowed" or "her allowed
+males are full". The exit code is still 0.
+
+Of all plans within the limits, these aims choose one, each only breaking ties in those before it:
+1. The most females have a sire.
+2. The fewest matches have thin ancestry.
+3. The total inbreeding, before rounding, is lowest. "Unknown" adds nothing.
+4. The first female by id (F10 precedes F2) gets a male as high in her own ranking as she can, then
+   the second, and so on. Going without comes after every male.
+
 ## What's proved
 The proofs start from the records that the Rust loader returns, and cover runs that don't panic.
 
@@ -88,20 +138,28 @@ The proofs start from the records that the Rust loader returns, and cover runs t
 - **The ranking** has each available male once, and no other animal. Within a group, a lower figure
   comes first, equal figures go by verdict, and then a higher ancestry count comes first. Counting
   ancestors short of 14 of 14, and breaking further ties, are only tested.
+- **A plan's choices.** A plan has each available female once, or each one who was named, in order
+  of id. Her choices are all the males who are allowed for her and no others, in the order of her
+  ranking, with the figure, group and verdict that `pair` gives. So a plan never uses a male who's
+  unavailable or has an unknown parent, or a match that's CLOSE or worse. Each male's limit is his
+  `max_females`, or else `--per-male`. Keeping to it, and to the four aims, is checked on every run.
 - **Shared ancestors.** The search finds each of a pair's once, and no other animal. How far back
   each one is, and listing them, is only tested.
 - **The comparison** has a row for every birth with two known parents, or for every available male.
   Once it's printed, the exit code is 3 if any old figure isn't within 10^-12 of the new one,
   otherwise 4 if any is missing, and otherwise 0. Passing matings and answers to and from the old
   module is only tested.
-- **The output.** `rank`, `pair` and `compare` hand those results whole to the code that words them,
-  and print all that it returns. For thin ancestry or an unknown parent, `pair` includes its warning.
-  The rest of what you read is only tested: that a table shows every row in order, that each verdict
-  gets the right words, and that `rank` and `pair` never show a doubtful match with a bare figure.
-  So is finding an animal by its id or name.
+- **The output.** `rank`, `pair`, `plan` and `compare` hand those results whole to the code that
+  words them, and print all that it returns. For thin ancestry or an unknown parent, `pair` includes
+  its warning. The rest of what you read is only tested: that a table shows every row in order, that
+  each verdict gets the right words, and that `rank`, `pair` and `plan` never show a doubtful match
+  with a bare figure. So is finding an animal by its id or name.
 
 ## What's checked as it runs
 - Parents come before their children in the pedigree. The proofs about loops and figures rely on it.
+- A plan keeps to every male's limit, and no other plan that does is better by the four aims. It's
+  proved that only such a plan passes the check, and the program panics rather than print one that
+  doesn't. That the search always finds one is only tested.
 - An old module that stops before its time limit must have answered every mating, or the program
   panics.
 - The kernel's sandbox lets the old module read the records folder and the system's own programs and
@@ -116,6 +174,8 @@ Besides what's named above:
   herds with overlapping generations.
 - All that `rank` and `pair` print, against a plain model on random herds, and each command's warning
   for a gap at any of the 14 places on either side.
+- All that `plan` prints, against a model that tries every plan on small random herds, and that the
+  order of the records doesn't change it. test/season.sh plans 300 females and 30 males.
 - The time limit, and that `compare` and `rank` show every row for a herd of 12,000.
 - The sandbox. test/read_only.sh builds the program around a loader that tries to write, remove,
   rename and read elsewhere.
