@@ -46,6 +46,7 @@ None.
   `plan` takes when none is named.
 - Like any cell, `max_females` may have spaces or quotes around it. Leading zeros are fine, so `007`
   is 7. A stand-in such as `n/a` isn't a blank there, and `0` is a limit of none.
+- `--per-male` takes `+5` for 5, though `max_females` doesn't.
 - If several of the females named for a plan can't be found, only the first is reported.
 - A plan's order of id goes character by character, with capitals before small letters.
 - `compare` leaves out animals with an unknown parent, as there's no mating to work out. If that
