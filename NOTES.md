@@ -1,7 +1,10 @@
 # Notes
 
 ## Open questions
-None.
+- Should a booking be able to overrule rule 10? "She gets the male that I booked" doesn't say so, so
+  rule 10 stands. A booking is refused as one that can't be kept if he's unavailable, has an unknown
+  parent or is CLOSE or worse to her, or if his bookings exceed his limit. So a mating that's been
+  promised with such a male can't be shown in a plan.
 
 ## Rules that must always hold
 1. A male with an unknown parent is never shown to me as a safe, unrelated match. Nor is any male,
@@ -19,11 +22,14 @@ None.
 9. Among males in one group with the same figure and verdict, one with fewer known ancestors is never
    listed above one with more. Figures that only print alike aren't the same.
 10. A plan never gives a male more females than his limit, and never uses a male with an unknown
-    parent, an unavailable male, or a match that's CLOSE or worse.
-11. No other plan within the limits is better by my four aims, so the order of my records never
-    changes the plan. The aims are the most females with a sire, then the fewest thin matches, then
-    the lowest total inbreeding, and then each female's own ranking, in order of id.
+    parent, an unavailable male, or a match that's CLOSE or worse. That goes for bookings too.
+11. No other plan that keeps the limits and my bookings is better by my four aims, so neither the
+    order of my records nor that of my bookings changes the plan. The aims are the most females with
+    a sire, then the fewest thin matches, then the lowest total inbreeding, and then each female's
+    own ranking, in order of id.
 12. A plan says the same of each match as `pair` does, so one with thin ancestry never looks safe.
+13. In any plan that's printed, each booked female has the male that I booked, and only those females
+    are marked `booked`.
 
 ## Other rules
 - Ids are compared exactly. Names are compared without regard to case, an id wins over a name, and a
@@ -48,6 +54,8 @@ None.
   is 7. A stand-in such as `n/a` isn't a blank there, and `0` is a limit of none.
 - `--per-male` takes `+5` for 5, though `max_females` doesn't.
 - If several of the females named for a plan can't be found, only the first is reported.
+- If several bookings are wrong, only one is reported, and it's the same one in any order. A named
+  female who can't be found is reported only once the booked animals have all been found.
 - A plan's order of id goes character by character, with capitals before small letters.
 - `compare` leaves out animals with an unknown parent, as there's no mating to work out. If that
   leaves nothing, it says so and exits with 0. A disagreement outranks running out of time.
