@@ -6,8 +6,9 @@ import ./ranking { Match }
 // `allowed` has each female's matches, in the order of her ranking, and `limits` has the most
 // females that each animal of the pedigree may have. A plan is a list of picks, one for each
 // female. A pick is a place among her matches, or the place after the last if she goes without.
-pub data Choices { allowed: List<List<Match>>, limits: List<Size> }
-  where every matches in allowed {
+// `booked` has each female's pick, if that's settled already.
+pub data Choices { allowed: List<List<Match>>, limits: List<Size>, booked: List<Size?> }
+  where booked.size == allowed.size and every matches in allowed {
     every judged in matches { judged.sire < limits.size }
   }
 
@@ -23,9 +24,16 @@ pub spec fn Choices.females_of(self, picks: [Size], male: Int) -> Int {
   @females().count(female => @given(picks, female) is some(judged) and judged.sire == male)
 }
 
+spec fn Choices.keeps_booking(self, female: Int, pick: Int) -> Bool {
+  if @booked.get(female) is some(some(settled)) { pick == settled } else { true }
+}
+
+// The limits on a plan are the males' and the bookings.
 pub spec fn Choices.is_within_limits(self, picks: [Size]) -> Bool {
   picks.size == @allowed.size
-    and every female, pick in picks { pick <= @allowed[female].size }
+    and every female, pick in picks {
+      pick <= @allowed[female].size and @keeps_booking(female, pick)
+    }
     and every male, limit in @limits { @females_of(picks, male) <= limit }
 }
 
@@ -102,8 +110,8 @@ pub fn Choices.share(self, picks: [Size], male: Int) -> Int {
 }
 
 // `prices` has a price for each aim and male. They show that no plan is better, if the plan keeps
-// to the limits, each female has her cheapest pick at those prices, and only full males have a
-// price.
+// to the limits, each female has her booked pick or else her cheapest at those prices, and only
+// full males have a price.
 pub fn Choices.is_shown_best(self, picks: [Size], prices: [List<i128>]) -> Bool {
   claim if result { @is_best(picks) }
 
@@ -128,6 +136,11 @@ pub fn Choices.is_shown_best(self, picks: [Size], prices: [List<i128>]) -> Bool 
     }
 
     if own > @allowed[female].size { return false }
+    if @booked[female] is some(settled) {
+      if own != settled { return false }
+      continue
+    }
+
     for pick in 0..@allowed[female].size + 1 {
       invariant every earlier in 0..pick { @is_no_cheaper(prices, female, earlier, own) }
 

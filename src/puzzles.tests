@@ -28,19 +28,41 @@ pub fn random_choices(seed: u64, females: Size, males: Size, max_limit: Size = 2
     matches
   })
 
-  Choices { allowed, limits: List.filled_by(males, _ => rng.below(max_limit + 1)) }
+  Choices {
+    allowed,
+    limits: List.filled_by(males, _ => rng.below(max_limit + 1)),
+    booked: List.filled(females, none),
+  }
+}
+
+// Books about a third of the females, each to any of her males who still has room.
+pub fn with_bookings(choices: Choices, seed: u64) -> Choices {
+  var rng = random.new(~seed), room = choices.limits, booked = List<Size?>()
+  for matches in choices.allowed {
+    pick = rng.below(3 * matches.size + 1)
+    if matches.get(pick) is some(judged) and room[judged.sire] > 0 {
+      room[judged.sire] -= 1
+      booked.push(pick)
+    } else {
+      booked.push(none)
+    }
+  }
+
+  Choices { ..choices, booked }
 }
 
 fn matches_in(choices: Choices, picks: [Size]) -> List<Match> {
   List.filled_by(picks.size, at => choices.allowed[at].get(picks[at])).filter_map(each => each)
 }
 
-// Every plan within the limits, with the first female's best picks first, then the second's.
+// Every plan that keeps the limits and the bookings, with the first female's best picks first, then
+// the second's.
 pub fn all_plans(choices: Choices) -> List<List<Size>> {
   var plans: List<List<Size>> = [[]]
-  for matches in choices.allowed {
+  for female, matches in choices.allowed {
     plans = plans
       .flat_map(picks => List.filled_by(matches.size + 1, pick => picks + [Size(pick)]))
+      .filter(picks => choices.booked[female] is none or choices.booked[female] == picks[female])
       .filter(picks => {
         used = matches_in(choices, picks)
         used.all(each => used.count(other => other.sire == each.sire) <= choices.limits[each.sire])

@@ -48,15 +48,17 @@ fn propose(choices: Choices) -> (List<Size>, List<List<i128>>) {
   (search.picks, all_prices)
 }
 
-// Every female starts by going without.
+// Every female starts by going without. A booked one has only one pick open, so the first aim moves
+// her there, and nothing moves her again. No male may have more bookings than his limit.
 fn Search.new(choices: Choices) -> Search {
   var males = Set.of([nobody(choices)])
   for matches in choices.allowed { males.extend(matches.map(judged => judged.sire)) }
   Search {
     picks: choices.allowed.map(matches => matches.size),
-    open_picks: choices.allowed.map(
-      matches => List.filled_by(matches.size + 1, pick => Size(pick))
-    ),
+    open_picks: List.filled_by(choices.allowed.size, female => {
+      if choices.booked[female] is some(settled) { return [settled] }
+      List.filled_by(choices.allowed[female].size + 1, pick => Size(pick))
+    }),
     males: males.keys(),
     open_males: males.keys(),
     vacancies: choices.limits.map(limit => Int(limit)) + [1],

@@ -118,6 +118,7 @@ pub fn plan(herd: Pedigree, matrix: Matrix, dams: [Size], per_male: PerMale) -> 
     limits: herd.animals.map(animal => {
       if animal.record.max_females is some(own) { Size(own) } else { per_male }
     }),
+    booked: List.filled(dams.size, none),
   }
 
   Plan { dams, picks: search.best_picks(choices), choices }
