@@ -61,8 +61,8 @@ fn run(command: Command, herd: Pedigree) -> u8 {
   claim if succeeds and command is :plan(females, options) {
     any report.planned(_, shown) returned text {
       io.printed() == text.bytes
-        and shown.dams == season.females(herd, females)
-        and any season.plan(_, _, _, per_male) returned made {
+        and shown.dams == season.females(herd, females, [])
+        and any season.plan(_, _, _, _, per_male) returned made {
           per_male == options.per_male and made == shown
         }
     }
@@ -98,8 +98,8 @@ fn run(command: Command, herd: Pedigree) -> u8 {
       io.write_stdout(report.pair(herd, dam, ranking.judge(herd, Matrix.of(herd), sire, dam)))
     }
     :plan(females, options) => {
-      dams = season.females(herd, females)
-      plan = season.plan(herd, Matrix.of(herd), dams, options.per_male)
+      dams = season.females(herd, females, [])
+      plan = season.plan(herd, Matrix.of(herd), dams, [], options.per_male)
       io.write_stdout(report.planned(herd, plan))
     }
     :compare(female, options) => {
@@ -140,6 +140,7 @@ fn main() -> u8 {
   run(options.command, herd) catch e {
     match e {
       pedigree.NotFound(failure) => stop(2, report.not_found(failure))
+      season.Clash(clash) => stop(2, report.unkept(herd, clash))
       io.Error { reason: :closed, .. } => 141  // as after `| head`, which needs no message
       io.Error(reason) => stop(2, "the output is incomplete: {reason}")
     }

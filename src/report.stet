@@ -7,7 +7,7 @@ import ./kinship
 import ./old_module { Record, Sex }
 import ./pedigree { Link, NotFound, Pedigree, Problem }
 import ./ranking { Evidence, Match, Verdict }
-import ./season { Plan }
+import ./season { Clash, Plan }
 
 const ancestors_per_row = 3
 
@@ -268,6 +268,29 @@ pub fn planned(herd: Pedigree, plan: Plan) -> Text {
     + planned_matches(herd, plan, :thin)
     + left_without(herd, plan)
     + shares(herd, plan)
+}
+
+fn why_not_allowed(herd: Pedigree, judged: Match) -> Text {
+  if not herd.animals[judged.sire].record.is_available { return "he's listed as not available" }
+  if judged.evidence is :unknown_parent { return "he has an unknown parent" }
+  "the match is {verdict_text(judged.verdict)} ({figure(judged)})"
+}
+
+pub fn unkept(herd: Pedigree, clash: Clash) -> Text {
+  why = match clash {
+    :two_males(dam, sire, other) =>
+      "{label_at(herd, dam)} is booked to both {label_at(herd, sire)} and {label_at(herd, other)}"
+    :not_allowed(dam, judged) => {
+      booking = "{label_at(herd, dam)} is booked to {label_at(herd, judged.sire)}"
+      "{booking}, but {why_not_allowed(herd, judged)}"
+    }
+    :overbooked(sire, females, limit) => {
+      count = females.with_noun("female", "females")
+      "{label_at(herd, sire)} is booked for {count}, but his limit is {limit}"
+    }
+  }
+
+  "the bookings can't be kept: {why}"
 }
 
 table outcome_text(outcome: Outcome) -> Str {

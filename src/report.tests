@@ -51,7 +51,7 @@ test "rank and pair print what a plain model does" (seed: u64, size: HerdSize, c
 
 fn plan_text(records: [Record], per_male: season.PerMale) -> Text {
   herd = Pedigree.check(records)
-  planned(herd, season.plan(herd, Matrix.of(herd), season.females(herd, []), per_male))
+  planned(herd, season.plan(herd, Matrix.of(herd), season.females(herd, [], []), [], per_male))
 }
 
 test "plan prints what a plain model does, for any order of the records" (

@@ -8,10 +8,20 @@ import ./search
 
 pub type PerMale = Int where 1 <= it <= 999
 
+pub data Booking { dam: Size, sire: Size }
+
+// Why the bookings can't be kept.
+pub type Clash =
+  | two_males(dam: Size, sire: Size, other: Size)
+  | not_allowed(dam: Size, judged: Match)
+  | overbooked(sire: Size, females: Int, limit: Size)
+
 // The choices and the picks are in the same order as `dams`.
 pub data Plan { dams: List<Size>, choices: Choices, picks: List<Size> }
 
 pub fn Plan.match_for(self, female: Int) -> Match? { @choices.picked(female, @picks[female]) }
+
+pub fn Plan.is_booked(self, female: Int) -> Bool { @choices.booked[female] is not none }
 
 spec fn is_in_order_of_id(herd: Pedigree, animals: [Size]) -> Bool {
   every at in animals { at < herd.animals.size } and every i in 0..animals.size {
@@ -35,13 +45,15 @@ pub fn by_id(herd: Pedigree, is_wanted: fn(Size) -> Bool) -> List<Size> {
   wanted.sorted_by(at => herd.animals[at].record.id[..])
 }
 
-// The females who were asked for, or with none, all who are available.
-pub fn females(herd: Pedigree, asked: [Text]) -> List<Size> {
+// The females who were asked for, or with none, all who are available, and any who are booked.
+pub fn females(herd: Pedigree, asked: [Text], bookings: [Booking]) -> List<Size> {
   claim if succeeds { is_in_order_of_id(herd, result) }
   claim if succeeds {
     every at, animal in herd.animals {
       result.count_of(at)
-        == if asked.is_empty() {
+        == if any booking in bookings { booking.dam == at } {
+          1
+        } else if asked.is_empty() {
           Int(animal.record.sex is :female and animal.record.is_available)
         } else {
           Int(any female in asked { herd.find(female, :female) == at })
@@ -51,6 +63,7 @@ pub fn females(herd: Pedigree, asked: [Text]) -> List<Size> {
 
   named = asked.map(female => herd.find(female, :female))
   by_id(herd, at => {
+    if bookings.any(booking => booking.dam == at) { return true }
     record = herd.animals[at].record
     if asked.is_empty() { record.sex is :female and record.is_available } else { named.has(at) }
   })
@@ -89,37 +102,89 @@ fn allowed_for(herd: Pedigree, matrix: Matrix, dam: Size) -> List<Match> {
   ranked.filter(is_allowed)
 }
 
-pub fn plan(herd: Pedigree, matrix: Matrix, dams: [Size], per_male: PerMale) -> Plan {
+// The place of her booked male among her allowed matches, or none if she isn't booked.
+fn booked_pick(
+  herd: Pedigree,
+  matrix: Matrix,
+  dam: Size,
+  allowed: [Match],
+  bookings: [Booking],
+) -> Size? {
   proved require matrix.is_for(herd)
-  claim result.dams == dams and result.choices.is_best(result.picks)
-  claim result.choices.allowed.size == dams.size
-    and every female, matches in result.choices.allowed {
+
+  sire = try bookings.first_where(booking => booking.dam == dam)?.sire
+  if bookings.first_where(booking => booking.dam == dam and booking.sire != sire) is some(other) {
+    fail Clash.two_males(dam, sire, other.sire)
+  }
+
+  pick = allowed.find_where(judged => judged.sire == sire)
+    else fail Clash.not_allowed(dam, ranking.judge(herd, matrix, sire, dam))
+  pick
+}
+
+fn check_room(choices: Choices, bookings: [Booking]) {
+  // This is the plan in which only the booked females have a sire.
+  picks: List<Size> = List.filled_by(choices.allowed.size, female => {
+    choices.booked[female] else choices.allowed[female].size
+  })
+
+  for booking in bookings {
+    share = choices.share(picks, booking.sire)
+    limit = choices.limits[booking.sire]
+    if share > limit { fail Clash.overbooked(booking.sire, share, limit) }
+  }
+}
+
+pub fn plan(
+  herd: Pedigree,
+  matrix: Matrix,
+  dams: [Size],
+  bookings: [Booking],
+  per_male: PerMale,
+) -> Plan {
+  proved require matrix.is_for(herd)
+  claim if succeeds { result.dams == dams and result.choices.is_best(result.picks) }
+  claim if succeeds {
+    result.choices.allowed.size == dams.size and every female, matches in result.choices.allowed {
       are_all_allowed(matches, herd, dams[female])
         and matches == ranking.rank(herd, matrix, dams[female]).filter(is_allowed)
     }
-
-  claim result.choices.limits.size == herd.animals.size and every male, animal in herd.animals {
-    result.choices.limits[male] == (animal.record.max_females else per_male)
   }
 
-  // The harm: a male is overworked, or a female is sent to one who's gone, unknown or close kin.
-  claim every male, animal in herd.animals {
-    result.choices.females_of(result.picks, male) <= (animal.record.max_females else per_male)
-  }
-
-  claim every female, dam in dams {
-    if result.match_for(female) is some(judged) {
-      may_cover(herd, judged.sire, dam) and ranking.is_right(judged, herd, dam)
+  claim if succeeds {
+    result.choices.limits.size == herd.animals.size and every male, animal in herd.animals {
+      result.choices.limits[male] == (animal.record.max_females else per_male)
     }
   }
 
+  // The harm: a male is overworked, or a female is sent to one who's gone, unknown or close kin.
+  claim if succeeds {
+    every male, animal in herd.animals {
+      result.choices.females_of(result.picks, male) <= (animal.record.max_females else per_male)
+    }
+  }
+
+  claim if succeeds {
+    every female, dam in dams {
+      if result.match_for(female) is some(judged) {
+        may_cover(herd, judged.sire, dam) and ranking.is_right(judged, herd, dam)
+      }
+    }
+  }
+
+  allowed = dams.map(dam => allowed_for(herd, matrix, dam))
+  booked = List.filled_by(dams.size, female => {
+    booked_pick(herd, matrix, dams[female], allowed[female], bookings)
+  })
+
   choices = Choices {
-    allowed: dams.map(dam => allowed_for(herd, matrix, dam)),
+    allowed,
     limits: herd.animals.map(animal => {
       if animal.record.max_females is some(own) { Size(own) } else { per_male }
     }),
-    booked: List.filled(dams.size, none),
+    booked,
   }
 
+  check_room(choices, bookings)
   Plan { dams, picks: search.best_picks(choices), choices }
 }
