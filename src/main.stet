@@ -25,9 +25,10 @@ type Command =
 
 data Plan {
   per_male: season.PerMale = 10,  // the most females for a male with no max_females
+  book: List<(Text, Text)>,       // a mating that's settled already
 }
 
-Plan is cli.Cli { per_male as "--per-male N" }
+Plan is cli.Cli { per_male as "--per-male N", book as "--book FEMALE=MALE" }
 
 data Compare {
   time_limit: Duration = 10s,  // how long the old module may take
@@ -60,11 +61,12 @@ fn run(command: Command, herd: Pedigree) -> u8 {
 
   claim if succeeds and command is :plan(females, options) {
     any report.planned(_, shown) returned text {
-      io.printed() == text.bytes
-        and shown.dams == season.females(herd, females, [])
-        and any season.plan(_, _, _, _, per_male) returned made {
-          per_male == options.per_male and made == shown
-        }
+      io.printed() == text.bytes and any season.plan(_, _, _, bookings, per_male) returned made {
+        bookings == season.find_bookings(herd, options.book)
+          and shown.dams == season.females(herd, females, bookings)
+          and per_male == options.per_male
+          and made == shown
+      }
     }
   }
 
@@ -98,8 +100,9 @@ fn run(command: Command, herd: Pedigree) -> u8 {
       io.write_stdout(report.pair(herd, dam, ranking.judge(herd, Matrix.of(herd), sire, dam)))
     }
     :plan(females, options) => {
-      dams = season.females(herd, females, [])
-      plan = season.plan(herd, Matrix.of(herd), dams, [], options.per_male)
+      bookings = season.find_bookings(herd, options.book)
+      dams = season.females(herd, females, bookings)
+      plan = season.plan(herd, Matrix.of(herd), dams, bookings, options.per_male)
       io.write_stdout(report.planned(herd, plan))
     }
     :compare(female, options) => {

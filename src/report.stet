@@ -200,14 +200,16 @@ fn planned_matches(herd: Pedigree, plan: Plan, evidence: Evidence) -> Text {
   var rows = List<List<Text>>()
   for female, dam in plan.dams {
     if plan.match_for(female) is some(judged) and judged.evidence == evidence {
-      rows.push([
+      var row: List<Text> = [
         label_at(herd, dam),
         label_at(herd, judged.sire),
         figure(judged),
         verdict_text(judged.verdict),
         known_ancestors(herd, dam),
         known_ancestors(herd, judged.sire),
-      ])
+      ]
+      if plan.is_booked(female) { row.push("booked") }
+      rows.push(row)
     }
   }
 

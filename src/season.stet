@@ -45,6 +45,14 @@ pub fn by_id(herd: Pedigree, is_wanted: fn(Size) -> Bool) -> List<Size> {
   wanted.sorted_by(at => herd.animals[at].record.id[..])
 }
 
+// Finds each female and her male. Sorting them keeps their order from deciding which fault is
+// shown.
+pub fn find_bookings(herd: Pedigree, asked: [(Text, Text)]) -> List<Booking> {
+  asked.sorted().map(((female, male)) => {
+    Booking { dam: herd.find(female, :female), sire: herd.find(male, :male) }
+  })
+}
+
 // The females who were asked for, or with none, all who are available, and any who are booked.
 pub fn females(herd: Pedigree, asked: [Text], bookings: [Booking]) -> List<Size> {
   claim if succeeds { is_in_order_of_id(herd, result) }
