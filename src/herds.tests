@@ -96,6 +96,22 @@ pub fn breeding_herd(seed: u64) -> List<Record> {
   records
 }
 
+// Up to three pairs of a female's id and a male's. They're mostly of available animals, and may
+// repeat or clash.
+pub fn random_bookings(seed: u64, records: [Record]) -> List<(Text, Text)> {
+  var rng = random.new(~seed)
+  List.filled_by(1 + rng.below(3), _ => {
+    (random_id(edit rng, records, :female), random_id(edit rng, records, :male))
+  })
+}
+
+fn random_id(edit rng: random.Rng, records: [Record], sex: Sex) -> Text {
+  all = records.filter(record => record.sex == sex)
+  available = all.filter(record => record.is_available)
+  pool = if available.is_empty() or rng.below(8) == 0 { all } else { available }
+  pool[rng.below(pool.size)].id
+}
+
 // The ids of an animal and of all its ancestors, worked out plainly from the records.
 pub fn lineage(records: [Record], id: Str) -> Set<Text> {
   record = records.first_where(record => record.id == id) else panic("{id} has a record")

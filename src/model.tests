@@ -168,8 +168,14 @@ fn limit(records: [Record], sire: Str, per_male: Int) -> Int {
   record_of(records, sire).max_females.map(own => Int(own)) else per_male
 }
 
-// Tries every plan. They're listed in the order of the last aim, and the sort is stable.
-fn best_plan(records: [Record], dams: [Text], per_male: Int) -> List<(Text, Pairing)> {
+// Tries every plan. They're listed in the order of the last aim, and the sort is stable. Returns
+// none if no plan has every booking in it.
+fn best_plan(
+  records: [Record],
+  dams: [Text],
+  per_male: Int,
+  bookings: [(Text, Text)],
+) -> List<(Text, Pairing)>? {
   var plans: List<List<(Text, Pairing)>> = [[]]
   for dam in dams {
     hers = allowed(records, dam)
@@ -182,6 +188,11 @@ fn best_plan(records: [Record], dams: [Text], per_male: Int) -> List<(Text, Pair
     })
   }
 
+  plans.retain(each => {
+    bookings.all(((dam, sire)) => each.any(made => made.0 == dam and made.1.sire == sire))
+  })
+
+  if plans.is_empty() { return none }
   plans.sorted_by(each => {
     (-each.size, each.count(made => made.1.group == 1), each.sum(made => made.1.coefficient))
   })[0]
@@ -191,18 +202,22 @@ fn titled(title: Str, columns: Str, rows: [Text]) -> List<Text> {
   if rows.is_empty() { [] } else { [Text(""), Text(title), Text(columns)] + rows }
 }
 
-// The lines of `plan` with no female named, with one space between columns.
-pub fn plan(records: [Record], per_male: Int) -> List<Text> {
+// The lines of `plan` with no female named, with one space between columns, or none if it's
+// refused. A booking is a female's id and a male's.
+pub fn plan(records: [Record], per_male: Int, bookings: [(Text, Text)] = []) -> List<Text>? {
   available = records.filter(record => record.is_available).sorted_by(record => record.id[..])
-  dams = available.filter(record => record.sex is :female).map(record => record.id)
+  usual = available.filter(record => record.sex is :female).map(record => record.id)
+  booked = bookings.map(booking => booking.0)
+  dams = Set.of(usual + booked).keys().sorted()
   males = available.filter(record => record.sex is :male).map(record => record.id)
-  best = best_plan(records, dams, per_male)
+  best = try best_plan(records, dams, per_male, bookings)
 
   var lines: List<Text> = ["Season plan. Females with a sire: {best.size} of {dams.size}."]
   for group in 0..2 {
     rows = best.filter(made => made.1.group == group).map(((dam, each)) => {
       counts = "{known(records, dam)} of 14 {known(records, each.sire)} of 14"
-      "{dam} {each.sire} {each.figure()} {each.verdict()} {counts}"
+      mark = if booked.has(dam) { " booked" } else { "" }
+      "{dam} {each.sire} {each.figure()} {each.verdict()} {counts}{mark}"
     })
 
     lines += titled(

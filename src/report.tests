@@ -49,9 +49,16 @@ test "rank and pair print what a plain model does" (seed: u64, size: HerdSize, c
   }
 }
 
-fn plan_text(records: [Record], per_male: season.PerMale) -> Text {
+// The plan, or why there's none.
+fn plan_text(records: [Record], per_male: season.PerMale, asked: [(Text, Text)] = []) -> Text {
   herd = Pedigree.check(records)
-  planned(herd, season.plan(herd, Matrix.of(herd), season.females(herd, [], []), [], per_male))
+  bookings = season.find_bookings(herd, asked)
+  dams = season.females(herd, [], bookings)
+  plan = season.plan(herd, Matrix.of(herd), dams, bookings, per_male) catch clash {
+    return unkept(herd, clash)
+  }
+
+  planned(herd, plan)
 }
 
 test "plan prints what a plain model does, for any order of the records" (
@@ -66,10 +73,36 @@ test "plan prints what a plain model does, for any order of the records" (
   expect plan_text(records.reversed(), per_male) == text
 }
 
+test "bookings are kept or refused as in a plain model, in any order and however often given" (
+  seed: u64,
+  is_tight: Bool,
+) {
+  set_time_limit(120s)
+  records = herds.breeding_herd(seed)
+  bookings = herds.random_bookings(seed, records)
+  per_male = if is_tight { 1 } else { 2 }
+  text = plan_text(records, per_male, bookings)
+  if model.plan(records, per_male, bookings) is some(lines) {
+    expect squeezed(text) == lines
+  } else {
+    expect text.starts_with("the bookings can't be kept: ")
+  }
+
+  expect plan_text(records.reversed(), per_male, bookings.reversed() + bookings) == text
+}
+
 test "a plan doesn't let a name steer the terminal" {
   records = [male("s"), female("d"), male("m", "s", "d"), female("f")]
   expect not plan_text(records.map(record => Record { ..record, name: "\x1b[2J" }), 1)
     .contains("\x1b")
+}
+
+test "nor does the reason why bookings can't be kept" {
+  records = [male("s"), female("d"), male("m", "s", "d"), female("f"), female("g")]
+  named = records.map(record => Record { ..record, name: "\x1b[2J" })
+  second = each(("f", "s"), ("d", "m"), ("g", "m"))
+  text = plan_text(named, 1, [("f", "m"), (second.0, second.1)])
+  expect text.starts_with("the bookings can't be kept: ") and not text.contains("\x1b")
 }
 
 test "pair lists every shared ancestor, however many there are" {

@@ -1,5 +1,6 @@
 #!/bin/sh
-# Plans 300 females and 30 males, in records of 3,000 animals, with room to spare and without.
+# Plans 300 females and 30 males, in records of 3,000 animals, with room to spare and without,
+# and then around bookings.
 set -eu
 
 # The last 330 animals are the available ones. Each parent is one of `width` recent animals, or if
@@ -30,5 +31,14 @@ for width in 0 100 400; do
     test "$(grep -c ' of 14$' out)" = "$served"
     test "$(awk -v limit="$limit" 'NF == 3 && $3 == limit && $2 <= limit' out | wc -l)" = 30
     "$PROGRAM" --records reversed plan --per-male "$limit" | diff out -
+
+    # Booking some or all of the best plan's own matches only marks them.
+    for step in 1 3; do
+      awk -v step="$step" '/ of 14$/ && n++ % step == 0 { print $1 "=" $2 }' out > bookings
+      timeout 20 "$PROGRAM" --records records plan --per-male "$limit" \
+        $(sed 's/^/--book /' bookings) > booked
+      awk '/  booked$/ { print $1 "=" $2 }' booked | diff bookings -
+      sed 's/  booked$//' booked | diff out -
+    done
   done
 done
