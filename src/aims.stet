@@ -130,9 +130,11 @@ pub fn Choices.is_shown_best(self, picks: [Size], prices: [List<i128>]) -> Bool 
 
   for female, own in picks {
     invariant every earlier in 0..female {
-      picks[earlier] <= @allowed[earlier].size and every pick in 0..=@allowed[earlier].size {
-        @is_no_cheaper(prices, earlier, pick, picks[earlier])
-      }
+      picks[earlier] <= @allowed[earlier].size
+        and @keeps_booking(earlier, picks[earlier])
+        and every pick in 0..=@allowed[earlier].size {
+          if @keeps_booking(earlier, pick) { @is_no_cheaper(prices, earlier, pick, picks[earlier]) }
+        }
     }
 
     if own > @allowed[female].size { return false }

@@ -70,6 +70,15 @@ fn run(command: Command, herd: Pedigree) -> u8 {
     }
   }
 
+  // The harm: a mating that was promised is missing from the plan.
+  claim if succeeds and command is :plan(_, options) {
+    every report.planned(_, shown) returned _ {
+      every pair in options.book {
+        shown.gives(herd.find(pair.0, :female), herd.find(pair.1, :male))
+      }
+    }
+  }
+
   // A comparison covers every mating, and its report and its exit code cover every row.
   claim if succeeds and command is :compare(female, _) {
     any comparison.compare(_, cases, _) returned rows {

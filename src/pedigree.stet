@@ -203,6 +203,8 @@ pub data NotFound { asked: Text, sex: Sex, namesakes: List<Record> }
 
 // Finds the animal of this sex that has this id, or else the only one that has this name.
 pub fn Pedigree.find(self, asked: Str, sex: Sex) -> Size {
+  claim if succeeds { result < @animals.size }
+
   if @find_id(asked) is some(at) and @animals[at].record.sex == sex { return at }
   key = unicode.name_key(asked)
   var named = List<Size>()

@@ -1,4 +1,6 @@
 // Plans a season: which females are in it, which males each may have, and who gets whom.
+part proofs/season
+
 import ./aims { Choices }
 import ./kinship { Matrix, textbook }
 import ./old_module { Record }
@@ -22,6 +24,13 @@ pub data Plan { dams: List<Size>, choices: Choices, picks: List<Size> }
 pub fn Plan.match_for(self, female: Int) -> Match? { @choices.picked(female, @picks[female]) }
 
 pub fn Plan.is_booked(self, female: Int) -> Bool { @choices.booked[female] is not none }
+
+// She's in the plan, and has this male.
+pub spec fn Plan.gives(self, dam: Int, sire: Int) -> Bool {
+  @dams.has(dam) and every female, each in @dams {
+    if each == dam { @choices.given(@picks, female)?.sire == sire }
+  }
+}
 
 spec fn is_in_order_of_id(herd: Pedigree, animals: [Size]) -> Bool {
   every at in animals { at < herd.animals.size } and every i in 0..animals.size {
@@ -48,6 +57,26 @@ pub fn by_id(herd: Pedigree, is_wanted: fn(Size) -> Bool) -> List<Size> {
 // Finds each female and her male. Sorting them keeps their order from deciding which fault is
 // shown.
 pub fn find_bookings(herd: Pedigree, asked: [(Text, Text)]) -> List<Booking> {
+  claim if succeeds {
+    every booking in result { booking.dam < herd.animals.size }
+  }
+
+  claim if succeeds {
+    every pair in asked {
+      any booking in result {
+        booking.dam == herd.find(pair.0, :female) and booking.sire == herd.find(pair.1, :male)
+      }
+    }
+  }
+
+  claim if succeeds {
+    every booking in result {
+      any pair in asked {
+        booking.dam == herd.find(pair.0, :female) and booking.sire == herd.find(pair.1, :male)
+      }
+    }
+  }
+
   asked.sorted().map(((female, male)) => {
     Booking { dam: herd.find(female, :female), sire: herd.find(male, :male) }
   })
@@ -56,6 +85,12 @@ pub fn find_bookings(herd: Pedigree, asked: [(Text, Text)]) -> List<Booking> {
 // The females who were asked for, or with none, all who are available, and any who are booked.
 pub fn females(herd: Pedigree, asked: [Text], bookings: [Booking]) -> List<Size> {
   claim if succeeds { is_in_order_of_id(herd, result) }
+  claim if succeeds {
+    every booking in bookings {
+      if booking.dam < herd.animals.size { result.has(booking.dam) }
+    }
+  }
+
   claim if succeeds {
     every at, animal in herd.animals {
       result.count_of(at)
@@ -110,6 +145,44 @@ fn allowed_for(herd: Pedigree, matrix: Matrix, dam: Size) -> List<Match> {
   ranked.filter(is_allowed)
 }
 
+spec fn is_booked_to(bookings: [Booking], dam: Int, sire: Int) -> Bool {
+  any booking in bookings { booking.dam == dam and booking.sire == sire }
+}
+
+// All of her bookings, if she has any, are to the same male, and he's allowed.
+spec fn has_one_allowed_male(herd: Pedigree, bookings: [Booking], dam: Int) -> Bool {
+  every booking in bookings {
+    if booking.dam == dam {
+      may_cover(herd, booking.sire, dam) and every other in bookings {
+        if other.dam == dam { other.sire == booking.sire }
+      }
+    }
+  }
+}
+
+// No booked female has a second male or one who isn't allowed, and no male is booked beyond his
+// limit.
+spec fn can_be_kept(herd: Pedigree, dams: [Size], bookings: [Booking], per_male: Int) -> Bool {
+  every dam in dams { has_one_allowed_male(herd, bookings, dam) }
+    and every male, animal in herd.animals {
+      booked_for(dams, bookings, male) <= (animal.record.max_females else per_male)
+    }
+}
+
+spec fn booked_for(dams: [Size], bookings: [Booking], male: Int) -> Int {
+  range_list(0, dams.size).count(female => is_booked_to(bookings, dams[female], male))
+}
+
+// A female has a pick only if she's booked, and it's of the male in each of her bookings.
+spec fn is_booked_pick(pick: Int?, dam: Int, allowed: [Match], bookings: [Booking]) -> Bool {
+  at = pick else return every booking in bookings { booking.dam != dam }
+  0 <= at < allowed.size
+    and is_booked_to(bookings, dam, allowed[at].sire)
+    and every booking in bookings {
+      if booking.dam == dam { booking.sire == allowed[at].sire }
+    }
+}
+
 // The place of her booked male among her allowed matches, or none if she isn't booked.
 fn booked_pick(
   herd: Pedigree,
@@ -118,7 +191,9 @@ fn booked_pick(
   allowed: [Match],
   bookings: [Booking],
 ) -> Size? {
-  proved require matrix.is_for(herd)
+  proved require matrix.is_for(herd), are_all_allowed(allowed, herd, dam)
+  claim succeeds == has_one_allowed_male(herd, bookings, dam)
+  claim if succeeds { is_booked_pick(result, dam, allowed, bookings) }
 
   sire = try bookings.first_where(booking => booking.dam == dam)?.sire
   if bookings.first_where(booking => booking.dam == dam and booking.sire != sire) is some(other) {
@@ -130,11 +205,20 @@ fn booked_pick(
   pick
 }
 
-fn check_room(choices: Choices, bookings: [Booking]) {
-  // This is the plan in which only the booked females have a sire.
-  picks: List<Size> = List.filled_by(choices.allowed.size, female => {
+// The plan in which only the booked females have a sire.
+fn only_booked(choices: Choices) -> List<Size> {
+  List.filled_by(choices.allowed.size, female => {
     choices.booked[female] else choices.allowed[female].size
   })
+}
+
+// Fails if these picks take a booked male over his limit.
+fn check_room(choices: Choices, picks: [Size], bookings: [Booking]) {
+  proved require picks.size == choices.allowed.size
+  claim succeeds == every booking in bookings {
+    booking.sire < choices.limits.size
+      and choices.females_of(picks, booking.sire) <= choices.limits[booking.sire]
+  }
 
   for booking in bookings {
     share = choices.share(picks, booking.sire)
@@ -151,6 +235,8 @@ pub fn plan(
   per_male: PerMale,
 ) -> Plan {
   proved require matrix.is_for(herd)
+  proved require every booking in bookings { dams.has(booking.dam) }
+  claim succeeds == can_be_kept(herd, dams, bookings, per_male)
   claim if succeeds { result.dams == dams and result.choices.is_best(result.picks) }
   claim if succeeds {
     result.choices.allowed.size == dams.size and every female, matches in result.choices.allowed {
@@ -163,6 +249,17 @@ pub fn plan(
     result.choices.limits.size == herd.animals.size and every male, animal in herd.animals {
       result.choices.limits[male] == (animal.record.max_females else per_male)
     }
+  }
+
+  // A female is held to a male only if she's booked, and then he's the one whom she gets.
+  claim if succeeds {
+    every female, dam in dams {
+      result.is_booked(female) == any booking in bookings { booking.dam == dam }
+    }
+  }
+
+  claim if succeeds {
+    every booking in bookings { result.gives(booking.dam, booking.sire) }
   }
 
   // The harm: a male is overworked, or a female is sent to one who's gone, unknown or close kin.
@@ -193,6 +290,8 @@ pub fn plan(
     booked,
   }
 
-  check_room(choices, bookings)
+  settled = only_booked(choices)
+  proof counts_bookings(choices, settled, dams, bookings)
+  check_room(choices, settled, bookings)
   Plan { dams, picks: search.best_picks(choices), choices }
 }

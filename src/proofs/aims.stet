@@ -77,7 +77,9 @@ spec fn Choices.are_prices_for(self, picks: [Size], prices: [List<i128>]) -> Boo
     and prices.size == 3 + @allowed.size
     and every male in 0..@limits.size { @is_priced_fairly(picks, prices, male) }
     and every female, own in picks {
-      every pick in 0..=@allowed[female].size { @is_no_cheaper(prices, female, pick, own) }
+      every pick in 0..=@allowed[female].size {
+        if @keeps_booking(female, pick) { @is_no_cheaper(prices, female, pick, own) }
+      }
     }
 }
 
