@@ -18,9 +18,9 @@ Build it with `stet build`, which needs cargo. Keep tmp/main.foreign beside tmp/
 Give an animal by its id or its name. The first command prints
 [testdata/rank_luna.txt](testdata/rank_luna.txt).
 
-The exit code is 1 if the records can't be used, 2 for a wrong command or animal or for output that
-couldn't be written, 3 if the two calculations disagree, and 4 if the old module ran out of time (10
-seconds by default), as it may beyond ten or so full generations.
+The exit code is 1 if the records can't be used, 2 for a wrong command or animal, for bookings that
+can't be kept or for output that couldn't be written, 3 if the two calculations disagree, and 4 if
+the old module ran out of time (10 seconds by default), as it may beyond ten or so full generations.
 
 ## Limits
 - "Unrelated" needs three full generations on both sides. With fewer, a pair who share no
@@ -75,9 +75,10 @@ ancestry count, highest first, then by generation, oldest first, and then by id.
 before they're rounded, so two that print alike may still differ.
 
 ## Planning a season
-`plan [FEMALE...] [--per-male N]` gives each female one sire or none. With no female named, it plans
-all who aren't marked `no` under `available`, so **mark ancestors and crias `no` to keep them out,**
-males and females alike. Otherwise it plans just those named, even if they're marked `no`.
+`plan [FEMALE...] [--per-male N] [--book FEMALE=MALE]...` gives each female one sire or none. With no
+female named, it plans all who aren't marked `no` under `available`, so **mark ancestors and crias
+`no` to keep them out,** males and females alike. Otherwise it plans just those named, even if
+they're marked `no`. Either way, it adds any who are booked.
 
     tmp/main --records testdata/farm plan Pepper Luna Hazel Fern --per-male 1
 
@@ -112,12 +113,38 @@ available, both his parents are known, and the match isn't CLOSE or VERY CLOSE. 
 are used, so a female may be listed as left without a sire, with "no male is allowed" or "her allowed
 males are full". The exit code is still 0.
 
-Of all plans within the limits, these aims choose one, each only breaking ties in those before it:
+Of all plans that keep the limits and the bookings, these aims choose one, each only breaking ties in
+those before it:
 1. The most females have a sire.
 2. The fewest matches have thin ancestry.
 3. The total inbreeding, before rounding, is lowest. "Unknown" adds nothing.
 4. The first female by id (F10 precedes F2) gets a male as high in her own ranking as she can, then
    the second, and so on. Going without comes after every male.
+
+### Bookings
+Give `--book FEMALE=MALE` once for each mating that's settled already. It's split at the first `=`,
+and each side is an id or a name.
+
+    tmp/main --records testdata/farm plan Pepper --book Luna=Moss
+
+    Season plan. Females with a sire: 2 of 2.
+
+    Well recorded: three full generations are known on both sides.
+    Female        Sire          Inbreeding  Verdict              Her ancestry  His ancestry
+    Luna (H16)    Moss (H21)         3.12%  related                  14 of 14      14 of 14  booked
+    Pepper (H18)  Zephyr (R15)       0.00%  unrelated on record      14 of 14      14 of 14
+    ...
+
+A booked female joins the plan even if she's marked `no` or wasn't named, and booking her doesn't
+count as naming her. She gets that male, even if another female then goes without, and counts in his
+share, so don't lower his `max_females` for her. The order of bookings doesn't matter, and the same
+pair twice counts once.
+
+A booking has to keep the same rules as any other match. If a female is booked to two males, or to
+one who isn't *allowed* for her, or a male is booked for more females than his limit, there's no
+plan, and the exit code is 2:
+
+    alpaca: the bookings can't be kept: Luna (H16) is booked to Orion (H17), but the match is VERY CLOSE (25.00%)
 
 ## What's proved
 The proofs start from the records that the Rust loader returns, and cover runs that don't panic.
@@ -138,11 +165,17 @@ The proofs start from the records that the Rust loader returns, and cover runs t
 - **The ranking** has each available male once, and no other animal. Within a group, a lower figure
   comes first, equal figures go by verdict, and then a higher ancestry count comes first. Counting
   ancestors short of 14 of 14, and breaking further ties, are only tested.
-- **A plan's choices.** A plan has each available female once, or each one who was named, in order
-  of id. Her choices are all the males who are allowed for her and no others, in the order of her
-  ranking, with the figure, group and verdict that `pair` gives. So a plan never uses a male who's
-  unavailable or has an unknown parent, or a match that's CLOSE or worse. Each male's limit is his
-  `max_females`, or else `--per-male`. Keeping to it, and to the four aims, is checked on every run.
+- **A plan's choices.** A plan has each available female once, or each one who was named, along with
+  those who are booked, in order of id. Her choices are all the males who are allowed for her and no
+  others, in the order of her ranking, with the figure, group and verdict that `pair` gives. So a
+  plan never uses a male who's unavailable or has an unknown parent, or a match that's CLOSE or
+  worse, booked or not. Each male's limit is his `max_females`, or else `--per-male`. Keeping to it,
+  and to the four aims, is checked on every run.
+- **Bookings.** Each booked female is in the plan and is held to the male who was booked, and no
+  other female is held to one. That she gets him is checked on every run. Once their animals are
+  found, bookings are refused exactly when a female has two males or one who isn't allowed, or a male
+  has more than his limit. Splitting at `=`, the word `booked` on her row, and a refusal's message
+  and exit code are only tested.
 - **Shared ancestors.** The search finds each of a pair's once, and no other animal. How far back
   each one is, and listing them, is only tested.
 - **The comparison** has a row for every birth with two known parents, or for every available male.
@@ -157,9 +190,9 @@ The proofs start from the records that the Rust loader returns, and cover runs t
 
 ## What's checked as it runs
 - Parents come before their children in the pedigree. The proofs about loops and figures rely on it.
-- A plan keeps to every male's limit, and no other plan that does is better by the four aims. It's
-  proved that only such a plan passes the check, and the program panics rather than print one that
-  doesn't. That the search always finds one is only tested.
+- A plan keeps every booking and every male's limit, and no other plan that does is better by the
+  four aims. It's proved that only such a plan passes the check, and the program panics rather than
+  print one that doesn't. That the search always finds one is only tested.
 - An old module that stops before its time limit must have answered every mating, or the program
   panics.
 - The kernel's sandbox lets the old module read the records folder and the system's own programs and
@@ -175,7 +208,8 @@ Besides what's named above:
 - All that `rank` and `pair` print, against a plain model on random herds, and each command's warning
   for a gap at any of the 14 places on either side.
 - All that `plan` prints, against a model that tries every plan on small random herds, and that the
-  order of the records doesn't change it. test/season.sh plans 300 females and 30 males.
+  order of the records or of the bookings doesn't change it. test/season.sh plans 300 females and 30
+  males, with bookings and without.
 - The time limit, and that `compare` and `rank` show every row for a herd of 12,000.
 - The sandbox. test/read_only.sh builds the program around a loader that tries to write, remove,
   rename and read elsewhere.
