@@ -48,8 +48,8 @@
 - Of equal figures, a match with no shared ancestor comes before one whose shared ancestor is too
   distant to register.
 - Percentages are rounded down. A related pair shows as "under 0.01%" or "above 0%", never as 0.00%.
-- `available` only affects which males `rank`, `plan` and `compare FEMALE` list, and which females
-  `plan` takes when none is named.
+- `available` only affects which males `rank`, `plan` and `compare FEMALE` list, which males can be
+  booked, and which females `plan` takes when none is named.
 - Like any cell, `max_females` may have spaces or quotes around it. Leading zeros are fine, so `007`
   is 7. A stand-in such as `n/a` isn't a blank there, and `0` is a limit of none.
 - `--per-male` takes `+5` for 5, though `max_females` doesn't.
