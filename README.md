@@ -147,13 +147,15 @@ plan, and the exit code is 2:
     alpaca: the bookings can't be kept: Luna (H16) is booked to Orion (H17), but the match is VERY CLOSE (25.00%)
 
 ## What's proved
-The proofs start from the records that the Rust loader returns, and cover runs that don't panic.
+The proofs start from the records that the Rust loader returns, so they can't tell if it misread a
+file. They say that an answer is right when there is one. That sound records and a sound command get
+an answer, and not a refusal or a panic, is only tested. So are a refusal's message and exit code,
+reading the command line, and finding an animal by its id or name.
 
 - **The pedigree.** Every command works from one animal for each record, with the parents that the
   record names, and a blank in place of each stand-in. Records that repeat an id, have a stand-in for
   an id, name a parent who has no row, or list an animal as its own ancestor never pass the check.
-  That sound records do pass, and the message and exit code for the others, are only tested. So are
-  which words count as stand-ins, and that all the output is the same as for blanks.
+  Which words count as stand-ins, and that all the output is the same as for blanks, are only tested.
 - **The figures.** Every entry of the matrix equals the textbook recursion for kinship, with each
   halving rounded down to a multiple of 2^-60. Turning that into a percentage or a decimal is only
   tested.
@@ -165,28 +167,26 @@ The proofs start from the records that the Rust loader returns, and cover runs t
 - **The ranking** has each available male once, and no other animal. Within a group, a lower figure
   comes first, equal figures go by verdict, and then a higher ancestry count comes first. Counting
   ancestors short of 14 of 14, and breaking further ties, are only tested.
-- **A plan's choices.** A plan has each available female once, or each one who was named, along with
-  those who are booked, in order of id. Her choices are all the males who are allowed for her and no
-  others, in the order of her ranking, with the figure, group and verdict that `pair` gives. So a
-  plan never uses a male who's unavailable or has an unknown parent, or a match that's CLOSE or
-  worse, booked or not. Each male's limit is his `max_females`, or else `--per-male`. Keeping to it,
-  and to the four aims, is checked on every run.
-- **Bookings.** Each booked female is in the plan and is held to the male who was booked, and no
-  other female is held to one. That she gets him is checked on every run. Once their animals are
-  found, bookings are refused exactly when a female has two males or one who isn't allowed, or a male
-  has more than his limit. Splitting at `=`, the word `booked` on her row, and a refusal's message
-  and exit code are only tested.
-- **Shared ancestors.** The search finds each of a pair's once, and no other animal. How far back
-  each one is, and listing them, is only tested.
+- **Who's in a plan.** Each available female is in it once, in order of id, or if you name some, just
+  those are. Every booked female is in it too.
+- **A plan's males.** A plan considers every male who's allowed for a female, and no other, and ranks
+  and judges them as `rank` and `pair` do. So it never uses a male who's unavailable or has an unknown
+  parent, or a match that's CLOSE or worse, booked or not. Each male's limit is his `max_females`, or
+  else `--per-male`. Keeping to it, and to the four aims, is checked on every run.
+- **Bookings.** A plan treats just the females that you booked as booked. That each gets her male is
+  checked on every run. There's no plan if a female is booked to two males or to one who isn't
+  allowed, or a male is booked beyond his limit. The check for those faults passes all other bookings.
+- **Shared ancestors.** Each ancestor that a pair share is found once, and no other animal is. How
+  far back each one is, and listing them, are only tested.
 - **The comparison** has a row for every birth with two known parents, or for every available male.
   Once it's printed, the exit code is 3 if any old figure isn't within 10^-12 of the new one,
   otherwise 4 if any is missing, and otherwise 0. Passing matings and answers to and from the old
   module is only tested.
-- **The output.** `rank`, `pair`, `plan` and `compare` hand those results whole to the code that
-  words them, and print all that it returns. For thin ancestry or an unknown parent, `pair` includes
-  its warning. The rest of what you read is only tested: that a table shows every row in order, that
-  each verdict gets the right words, and that `rank`, `pair` and `plan` never show a doubtful match
-  with a bare figure. So is finding an animal by its id or name.
+- **The output.** `rank`, `pair`, `plan` and `compare` print a report that's made from those results.
+  For thin ancestry or a male with an unknown parent, `pair` includes its warning. **Everything else
+  in a report is only tested,** such as that every row is there, in order, with the right animals
+  and verdict, and that `rank`, `pair` and `plan` never show a doubtful match with a bare figure. So
+  are a plan's counts, its reasons for leaving a female without, and the word `booked`.
 
 ## What's checked as it runs
 - Parents come before their children in the pedigree. The proofs about loops and figures rely on it.
