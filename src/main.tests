@@ -1,4 +1,5 @@
 // These run the real main and, unless they name a fake, the real Rust module on testdata/.
+import grants
 import server/scenarios { CommandResult, run_command, start_command }
 import ./fakes { FakeOldModule }
 import ./herds
@@ -245,6 +246,63 @@ test "a max_females that isn't a number is refused by every command" with scenar
         == CommandResult { exit_code: 1, stderr }
     }
   })
+}
+
+test "a quote that isn't closed on its line is refused by every command" with scenarios {
+  (folder, line) = each(
+    ("comma_in_open_quote", 2),
+    ("three_ditto_marks", 3),
+    ("ditto_over_gelding", 2),
+    ("note_of_two_lines", 4),
+  )
+  stderr = "alpaca: can't load the records: new.csv:{line}: a quote isn't closed on its line. "
+    + "Close it, or take the line break out of the cell.\n"
+  with_tool(() => {
+    for command in ["check", "rank Luna", "pair Luna Nero", "plan", "compare"] {
+      expect run_command("-r testdata/{folder} {command}") == CommandResult { exit_code: 1, stderr }
+    }
+  })
+}
+
+// The real loader reads both folders, and the command gets their records as if they were in one.
+fn farm_with(added: grants.Readable) -> FakeOldModule {
+  farm = old_module.load(grants.readable("testdata/farm"))
+  FakeOldModule { records: farm + old_module.load(added) }
+}
+
+test "commas and quotes within one line are read" with scenarios {
+  stdout = """
+    Sires for Luna (H16), by how inbred the cria would be.
+    Her ancestry: 14 of 14 known, back to her great-grandparents.
+
+    Well recorded: three full generations are known on both sides.
+    #  Sire             Inbreeding  Verdict              Ancestry  Shared ancestors
+    1  Otto (N2)             0.00%  unrelated on record  14 of 14  none on record
+    2  Zephyr (R15)          0.00%  unrelated on record  14 of 14  none on record
+    3  Moss (H21)            3.12%  related              14 of 14  Apollo (H09), Daisy (H12), Inca (H01) and 3 more
+    4  Pico, "Jr" (N3)       3.12%  related              14 of 14  Apollo (H09), Daisy (H12), Inca (H01) and 3 more
+    5  Jasper (H20)          6.25%  CLOSE                14 of 14  Apollo (H09), Daisy (H12), Inca (H01) and 3 more
+    6  Comet (H19)          12.50%  VERY CLOSE           14 of 14  Atlas (H13), Apollo (H09), Clover (H10) and 4 more
+    7  Orion (H17)          25.00%  VERY CLOSE           14 of 14  Atlas (H13), Bella (H14), Apollo (H09) and 11 more
+    8  Nero (N1)            25.00%  VERY CLOSE           14 of 14  Atlas (H13), Bella (H14), Apollo (H09) and 11 more
+
+    Thin ancestry, his or hers: the true figure may be higher.
+    #  Sire              Inbreeding  Verdict     Ancestry  Shared ancestors
+    1  Rowan (R13)          unknown  CAN'T TELL   6 of 14  none on record
+    2  Flint (H22)   at least 6.25%  CLOSE       10 of 14  Clover (H10), Condor (H03), Misti (H04)
+    3  Atlas (H13)  at least 25.00%  VERY CLOSE   6 of 14  Atlas (H13), Apollo (H09), Clover (H10) and 4 more
+
+    Unknown parent: not ranked, as any of these may be her close relative.
+    #  Sire         Inbreeding  Verdict     Ancestry  Shared ancestors
+    -  Rusty (H24)     unknown  CAN'T TELL   7 of 14  none on record
+    -  Ghost (H23)     unknown  CAN'T TELL   0 of 14  none on record
+
+    """
+  with OldModule = farm_with(grants.readable("testdata/closed_quotes")) {
+    with_tool(() => {
+      expect run_command("-r herd rank Luna") == CommandResult { stdout }
+    })
+  }
 }
 
 test "a reader that goes away ends the program quietly" with scenarios {
