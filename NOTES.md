@@ -30,6 +30,8 @@
 12. A plan says the same of each match as `pair` does, so one with thin ancestry never looks safe.
 13. In any plan that's printed, each booked female has the male that I booked, and only those females
     are marked `booked`.
+14. No slip with quotes loses an animal, or gives it anything from another line. Each row after the
+    header that isn't blank is one line and one animal, or my records are refused.
 
 ## Other rules
 - Ids are compared exactly. Names are compared without regard to case, an id wins over a name, and a
@@ -39,8 +41,9 @@
 - All such mistakes, and all rows whose ids are stand-ins, are listed at once, but only one loop at a
   time. Before that, loading stops at the first malformed row, whatever stand-ins it holds, such as
   one with no id, no sex, or more or fewer cells than its header.
-- A quoted cell may span lines, but is refused as an open quote if text follows its closing quote,
-  or if two of its lines are shaped like rows, with the header's number of cells and a sex in place.
+- A quote that isn't closed on its line is reported ahead of any other malformed row in its file,
+  even an earlier one. A line ends at LF, CR LF or CR, and blank lines count in its number.
+- A quote only opens a cell at its start, after any spaces. Elsewhere, as in `staple 4"`, it's text.
 - Hidden files and subfolders of the records folder aren't read, whatever their names. A link out of
   it is an error, and so is a `.csv` that isn't a file, such as a named pipe.
 - An animal counts as a shared ancestor of itself and its descendant.

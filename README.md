@@ -27,6 +27,8 @@ the old module ran out of time (10 seconds by default), as it may beyond ten or 
   ancestor on record get CAN'T TELL.
 - A named parent with no row is refused, unless it's a stand-in, since it may be a typing slip that
   hides a relationship. An outside animal needs a row of its own.
+- A row is one line, so a note or a name of several lines is refused, even if it's properly quoted.
+  Join the lines, or leave that column out of the export.
 - The planner is for a herd and its ancestors, and not a whole registry. Even `pair` fills in the
   whole matrix, which grows with the square of the herd and takes 10 GB for 50,000 animals. Ranking
   took about a second and 400 MB for 10,000, and 20 seconds and 3.5 GB for 30,000.
@@ -48,6 +50,12 @@ Every `.csv` file in the folder is read, as UTF-8. Files, rows and columns may b
 limit for a season: a whole number from 0 to 999, in digits alone, or a blank. A female's number
 means nothing, and anything else there is refused by every command. The `name`, `available` and
 `max_females` columns are optional, and other columns are ignored.
+
+A cell may be in quotes, so that it can hold commas. A quote that opens a cell must close on that
+line, in any column and in the header too. Otherwise every command exits with 1, and names the file
+and its first such line:
+
+    new.csv:2: a quote isn't closed on its line. Close it, or take the line break out of the cell.
 
 Eight words are stand-ins, in any mix of capitals: `unknown`, `unk`, `none`, `n/a`, `na`, `?`, `-`
 and `0`. A `sire` or `dam` that's just a stand-in means what a blank means, and needs no row. A row
@@ -201,8 +209,9 @@ reading the command line, and finding an animal by its id or name.
 
 ## What's only tested
 Besides what's named above:
-- All of the Rust code, including which files it reads. test/quotes.py, which needs python3, checks
-  that stray quotes in names and notes don't lose an animal or change its parents.
+- All of the Rust code, including which files it reads. The scripts for this need python3.
+  test/quotes.py and test/one_line_rows.py check that stray quotes, in any column, don't lose an
+  animal or give it anything from another line.
 - That the two calculations agree, and that the order of the records makes no difference, on random
   herds with overlapping generations.
 - All that `rank` and `pair` print, against a plain model on random herds, and each command's warning

@@ -21,7 +21,7 @@ test "every file in the folder is loaded" {
 test "a spreadsheet's export is read" {
   expect load(grants.readable("testdata/spreadsheet")) == [
     Record { id: "a", name: "Ñusta \"Nu\", II", sex: :female, source: "Export.CSV:2" },
-    Record { id: "b", sex: :male, dam: "a", source: "Export.CSV:5" },
+    Record { id: "b", sex: :male, dam: "a", source: "Export.CSV:4" },
   ]
 }
 
@@ -40,10 +40,13 @@ fn refusal(folder: grants.Readable) -> Text {
   "loaded"
 }
 
+const open_quote =
+  "a quote isn't closed on its line. Close it, or take the line break out of the cell."
+
 test "a malformed file is refused, with the line" {
   expect refusal(grants.readable("testdata/empty")) == "the folder has no .csv files"
   expect refusal(grants.readable("testdata/no_dam_column")) == "herd.csv:1: there's no dam column"
-  expect refusal(grants.readable("testdata/open_quote")) == "herd.csv:2: a quote isn't closed"
+  expect refusal(grants.readable("testdata/open_quote")) == "herd.csv:2: {open_quote}"
   expect refusal(grants.readable("testdata/no_id")) == "herd.csv:2: the id is blank"
   expect refusal(grants.readable("testdata/bad_sex")) == "herd.csv:2: sex must be F or M, not 'X'"
   expect refusal(grants.readable("testdata/short_row"))
@@ -59,8 +62,8 @@ test "a malformed file is refused, with the line" {
 }
 
 test "a quote that's left open isn't closed by one in another animal's row" {
-  expect refusal(grants.readable("testdata/stray_quote")) == "herd.csv:5: a quote isn't closed"
-  expect refusal(grants.readable("testdata/ditto_marks")) == "herd.csv:3: a quote isn't closed"
+  expect refusal(grants.readable("testdata/stray_quote")) == "herd.csv:5: {open_quote}"
+  expect refusal(grants.readable("testdata/ditto_marks")) == "herd.csv:3: {open_quote}"
 }
 
 test "the old module gives the textbook figures for relatives" {

@@ -1,6 +1,7 @@
 #!/usr/bin/env python3
 # No slip with quotes loses an animal or changes its parents: the file is refused, or the ranking
-# stays the same. And whatever a spreadsheet writes in a note, its export is read.
+# stays the same. Whatever a spreadsheet writes in a note, its export is read if the note is one
+# line, and is refused if it's several.
 import csv
 import itertools
 import os
@@ -83,6 +84,10 @@ for layout in LAYOUTS:
     for note, row, quoting in itertools.product(NOTES, [0, 2], [csv.QUOTE_MINIMAL, csv.QUOTE_ALL]):
         rows = table(layout)
         rows[row][notes] = note
+        if "\n" in note and exported(rows, quoting) is not None:
+            wrong.append(("note of several lines not refused", rows))
+
+        rows[row][notes] = note.replace("\n", " ")
         if exported(rows, quoting) != right:
             wrong.append(("export not read", rows))
 

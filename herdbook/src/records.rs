@@ -68,14 +68,15 @@ fn read_text(folder: &Path, name: &OsStr) -> Result<String, Box<dyn std::error::
 }
 
 fn parse(file: &str, text: &str) -> Result<Vec<Animal>, String> {
-    let open_quote = |line| format!("{file}:{line}: a quote isn't closed");
-    let rows = csv::rows(text).map_err(open_quote)?;
+    let rows = csv::rows(text).map_err(|line| {
+        format!(
+            "{file}:{line}: a quote isn't closed on its line. \
+             Close it, or take the line break out of the cell."
+        )
+    })?;
     let (header, animals) = rows.split_first().ok_or(format!("{file}: it has no header row"))?;
     let columns = Columns::find(&header.cells())
         .map_err(|problem| format!("{file}:{}: {problem}", header.line))?;
-    if let Some(row) = rows.iter().find(|row| columns.is_several_rows(row)) {
-        return Err(open_quote(row.line));
-    }
     animals
         .iter()
         .map(|row| {
@@ -138,19 +139,6 @@ impl Columns {
             available: optional("available")?,
             max_females: optional("max_females")?,
         })
-    }
-
-    /// Two stray quotes in one column, such as ditto marks, make one valid row of all those from
-    /// the first to the second. Unlike the lines of a long note, they're each shaped like a row.
-    fn is_several_rows(&self, row: &csv::Row) -> bool {
-        row.unquoted_readings()
-            .any(|rows| rows.iter().filter(|cells| self.is_shaped_like_a_row(cells)).count() > 1)
-    }
-
-    /// The header counts as a row.
-    fn is_shaped_like_a_row(&self, cells: &[&str]) -> bool {
-        cells.len() == self.count
-            && (parse_sex(cells[self.sex]).is_some() || cells[self.sex].eq_ignore_ascii_case("sex"))
     }
 
     fn animal(&self, cells: &[&str], source: &str) -> Result<Animal, String> {
