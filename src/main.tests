@@ -305,6 +305,54 @@ test "commas and quotes within one line are read" with scenarios {
   }
 }
 
+test "a male who's marked no under Available? isn't planned or listed" with scenarios {
+  with OldModule = farm_with(grants.readable("testdata/marked_no")) {
+    with_tool(() => {
+      plan = run_command("-r herd plan Luna").stdout
+      expect plan.contains("\nLuna (H16)  Zephyr (R15) ") and not plan.contains("Nero")
+    })
+  }
+}
+
+test "Available? and Max females count, but Available 2026 doesn't" with scenarios {
+  stdout = """
+    Season plan. Females with a sire: 2 of 2.
+
+    Well recorded: three full generations are known on both sides.
+    Female        Sire          Inbreeding  Verdict              Her ancestry  His ancestry
+    Luna (H16)    Otto (N2)          0.00%  unrelated on record      14 of 14      14 of 14
+    Pepper (H18)  Zephyr (R15)       0.00%  unrelated on record      14 of 14      14 of 14
+
+    Each male's share.
+    Sire          Females  Limit
+    Atlas (H13)         0     10
+    Orion (H17)         0     10
+    Comet (H19)         0     10
+    Jasper (H20)        0     10
+    Moss (H21)          0     10
+    Flint (H22)         0     10
+    Otto (N2)           1      1
+    Rowan (R13)         0     10
+    Zephyr (R15)        1     10
+
+    Not used, for an unknown parent: Ghost (H23), Rusty (H24)
+
+    """
+  with OldModule = farm_with(grants.readable("testdata/loose_headings")) {
+    with_tool(() => {
+      expect run_command("-r herd plan Luna Pepper") == CommandResult { stdout }
+    })
+  }
+}
+
+test "two headings that count as the same column are refused" with scenarios {
+  stderr = "alpaca: can't load the records: new.csv:1: there are two available columns\n"
+  with_tool(() => {
+    expect run_command("-r testdata/two_available_columns check")
+      == CommandResult { exit_code: 1, stderr }
+  })
+}
+
 test "a reader that goes away ends the program quietly" with scenarios {
   with_tool(() => {
     process = start_command("-r testdata/farm rank Luna")
