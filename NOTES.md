@@ -32,6 +32,8 @@
     are marked `booked`.
 14. No slip with quotes loses an animal, or gives it anything from another line. Each row after the
     header that isn't blank is one line and one animal, or my records are refused.
+15. Capitals, spaces and punctuation in the heading of `available` or `max_females` never change an
+    answer.
 
 ## Other rules
 - Ids are compared exactly. Names are compared without regard to case, an id wins over a name, and a
@@ -44,6 +46,8 @@
 - A quote that isn't closed on its line is reported ahead of any other malformed row in its file,
   even an earlier one. A line ends at LF, CR LF or CR, and blank lines count in its number.
 - A quote only opens a cell at its start, after any spaces. Elsewhere, as in `staple 4"`, it's text.
+- In a heading, letters and digits of any alphabet count, so `Available ñ` is ignored. Any other
+  symbol is passed over like punctuation, so `Available ✓` counts as `available`.
 - Hidden files and subfolders of the records folder aren't read, whatever their names. A link out of
   it is an error, and so is a `.csv` that isn't a file, such as a named pipe.
 - An animal counts as a shared ancestor of itself and its descendant.

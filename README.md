@@ -29,6 +29,8 @@ the old module ran out of time (10 seconds by default), as it may beyond ten or 
   hides a relationship. An outside animal needs a row of its own.
 - A row is one line, so a note or a name of several lines is refused, even if it's properly quoted.
   Join the lines, or leave that column out of the export.
+- A heading whose letters or digits differ from a title's, such as `Availability` or
+  `Available 2026`, is ignored without a word, and so is every `no` or limit under it.
 - The planner is for a herd and its ancestors, and not a whole registry. Even `pair` fills in the
   whole matrix, which grows with the square of the herd and takes 10 GB for 50,000 animals. Ranking
   took about a second and 400 MB for 10,000, and 20 seconds and 3.5 GB for 30,000.
@@ -50,6 +52,10 @@ Every `.csv` file in the folder is read, as UTF-8. Files, rows and columns may b
 limit for a season: a whole number from 0 to 999, in digits alone, or a blank. A female's number
 means nothing, and anything else there is refused by every command. The `name`, `available` and
 `max_females` columns are optional, and other columns are ignored.
+
+Headings may be in any capitals. One counts as `available` or `max_females` if its letters and digits
+are just that title's, so `Available?`, `Max females`, `max-females` and `MaxFemales` all count. The
+other five titles must be spelled as above. Two headings that count as the same column are refused.
 
 A cell may be in quotes, so that it can hold commas. A quote that opens a cell must close on that
 line, in any column and in the header too. Otherwise every command exits with 1, and names the file
@@ -211,7 +217,7 @@ reading the command line, and finding an animal by its id or name.
 Besides what's named above:
 - All of the Rust code, including which files it reads. The scripts for this need python3.
   test/quotes.py and test/one_line_rows.py check that stray quotes, in any column, don't lose an
-  animal or give it anything from another line.
+  animal or give it anything from another line. test/headings.py checks which headings count.
 - That the two calculations agree, and that the order of the records makes no difference, on random
   herds with overlapping generations.
 - All that `rank` and `pair` print, against a plain model on random herds, and each command's warning

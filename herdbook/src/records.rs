@@ -107,6 +107,18 @@ fn parse_max_females(cell: &str) -> Result<Option<u16>, String> {
     }
 }
 
+/// Nothing would tell the breeder that a column of her marks had been ignored, so those two titles
+/// go by their letters and digits alone.
+fn counts_as(heading: &str, title: &str) -> bool {
+    let letters_and_digits = |text: &str| text.replace(|c: char| !c.is_alphanumeric(), "");
+    match title {
+        "available" | "max_females" => {
+            letters_and_digits(heading).eq_ignore_ascii_case(&letters_and_digits(title))
+        }
+        _ => heading.eq_ignore_ascii_case(title),
+    }
+}
+
 /// Where each column is in one file.
 struct Columns {
     count: usize,
@@ -122,7 +134,7 @@ struct Columns {
 impl Columns {
     fn find(header: &[&str]) -> Result<Columns, String> {
         let optional = |title: &str| {
-            let mut found = (0..header.len()).filter(|&at| header[at].eq_ignore_ascii_case(title));
+            let mut found = (0..header.len()).filter(|&at| counts_as(header[at], title));
             match (found.next(), found.next()) {
                 (first, None) => Ok(first),
                 _ => Err(format!("there are two {title} columns")),
