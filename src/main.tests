@@ -849,6 +849,33 @@ fn expect_refusal(arguments: Str, message: Str) {
   expect run_command(arguments) == CommandResult { exit_code: 2, stderr: "alpaca: {message}\n" }
 }
 
+test "a second folder is refused, however and wherever it's given" with scenarios {
+  first = each("--records ", "--records=", "-r ", "-r") + "testdata/loop"
+  second = each("--records ", "--records=", "-r ", "-r") + each("testdata/farm", "testdata/loop")
+  with_tool(() => {
+    for command in ["check", "rank Luna", "pair Luna Moss", "plan", "compare"] {
+      expect_refusal("{first} {second} {command}", "--records was given twice (see --help)")
+      expect_refusal("{first} {command} {second}", "--records was given twice (see --help)")
+      expect_refusal("{command} {first} {second}", "--records was given twice (see --help)")
+    }
+  })
+}
+
+test "a second --per-male or --time-limit is refused, even if it's the same" with scenarios {
+  with_tool(() => {
+    for second in ["1", "2"] {
+      expect_refusal(
+        "-r testdata/farm plan --per-male 1 Luna --per-male {second}",
+        "--per-male was given twice (see --help)",
+      )
+      expect_refusal(
+        "-r testdata/farm compare --time-limit 1s --time-limit={second}s",
+        "--time-limit was given twice (see --help)",
+      )
+    }
+  })
+}
+
 test "a booking needs a female, an = and a male, and is split at the first =" with scenarios {
   plan = "-r testdata/bookings plan --book"
   with_tool(() => {
