@@ -34,6 +34,7 @@
     header that isn't blank is one line and one animal, or my records are refused.
 15. Capitals, spaces and punctuation in the heading of `available` or `max_females` never change an
     answer.
+16. No folder that I name is silently left out.
 
 ## Other rules
 - Ids are compared exactly. Names are compared without regard to case, an id wins over a name, and a

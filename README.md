@@ -18,6 +18,9 @@ Build it with `stet build`, which needs cargo. Keep tmp/main.foreign beside tmp/
 Give an animal by its id or its name. The first command prints
 [testdata/rank_luna.txt](testdata/rank_luna.txt).
 
+All the records go in one folder. A second `--records` or `-r` is refused, even for the same folder,
+and so is a second `--per-male` or `--time-limit`. Only `--book` may be repeated.
+
 The exit code is 1 if the records can't be used, 2 for a wrong command or animal, for bookings that
 can't be kept or for output that couldn't be written, 3 if the two calculations disagree, and 4 if
 the old module ran out of time (10 seconds by default), as it may beyond ten or so full generations.

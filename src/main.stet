@@ -143,7 +143,7 @@ fn main() -> u8 {
 
   claim every run(_, _) returned exit_code { result == exit_code }
 
-  options = cli.read<Options>("alpaca") catch e { return cli.report(e) }
+  options = cli.read<Options>("alpaca", reject_repeats: true) catch e { return cli.report(e) }
   records = old_module.load(grants.readable(options.records.path())) catch e {
     return stop(1, "can't load the records: {report.safe(e.message)}")
   }
