@@ -74,6 +74,11 @@ name may be anything.
 **Any other made-up parent with a row counts as a real one.** A row for "Outside stud" would count
 as a known ancestor, and make half-siblings of all who name it.
 
+**Each animal needs the same id in every file.** One animal under two ids counts as two unrelated
+animals, and nothing warns you. If a buyer's file lists your animals under the buyer's own tags, a
+full brother can show as "unrelated on record". So change those ids to yours, under `sire` and `dam`
+too, and keep one row for each animal.
+
 ## Reading a ranking
 An unknown ancestor adds nothing to a figure, so the least-known male would look the safest. Males
 are therefore listed in three groups. "Ancestry" counts his known parents, grandparents and
