@@ -1,10 +1,7 @@
 # Notes
 
 ## Open questions
-- Should a booking be able to overrule rule 10? "She gets the male that I booked" doesn't say so, so
-  rule 10 stands. A booking is refused as one that can't be kept if he's unavailable, has an unknown
-  parent or is CLOSE or worse to her, or if his bookings exceed his limit. So a mating that's been
-  promised with such a male can't be shown in a plan.
+None.
 
 ## Rules that must always hold
 1. A male with an unknown parent is never shown to me as a safe, unrelated match. Nor is any male,
@@ -22,7 +19,7 @@
 9. Among males in one group with the same figure and verdict, one with fewer known ancestors is never
    listed above one with more. Figures that only print alike aren't the same.
 10. A plan never gives a male more females than his limit, and never uses a male with an unknown
-    parent, an unavailable male, or a match that's CLOSE or worse. That goes for bookings too.
+    parent, an unavailable male, or a match that's CLOSE or worse. A booking never overrules this.
 11. No other plan that keeps the limits and my bookings is better by my four aims, so neither the
     order of my records nor that of my bookings changes the plan. The aims are the most females with
     a sire, then the fewest thin matches, then the lowest total inbreeding, and then each female's

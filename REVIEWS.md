@@ -1,4 +1,6 @@
 # Reviews
+Each review describes the commit that it names. Both bugs below have since been fixed, and the owner
+has settled questions 1 to 8. README.md and NOTES.md say what holds today.
 
 ## 2027-01-06, at e83d4a0
 One bug, in reading the records. None was found in the figures, the ranking, the plan or the bookings.
