@@ -56,9 +56,10 @@ limit for a season: a whole number from 0 to 999, in digits alone, or a blank. A
 means nothing, and anything else there is refused by every command. The `name`, `available` and
 `max_females` columns are optional, and other columns are ignored.
 
-Headings may be in any capitals. One counts as `available` or `max_females` if its letters and digits
-are just that title's, so `Available?`, `Max females`, `max-females` and `MaxFemales` all count. The
-other five titles must be spelled as above. Two headings that count as the same column are refused.
+Headings may be in any capitals. One counts as `available` or `max_females` if its letters and
+digits are just that title's, so `Available?`, `Max females`, `max-females` and `MaxFemales` all
+count. The other five titles must be spelled as above. Two headings that count as the same column
+are refused.
 
 A cell may be in quotes, so that it can hold commas. A quote that opens a cell must close on that
 line, in any column and in the header too. Otherwise every command exits with 1, and names the file
@@ -223,9 +224,9 @@ reading the command line, and finding an animal by its id or name.
 
 ## What's only tested
 Besides what's named above:
-- All of the Rust code, including which files it reads. The scripts for this need python3.
-  test/quotes.py and test/one_line_rows.py check that stray quotes, in any column, don't lose an
-  animal or give it anything from another line. test/headings.py checks which headings count.
+- All of the Rust code, including which files it reads. test/quotes.py and test/one_line_rows.py
+  check that stray quotes, in any column, don't lose an animal or give it anything from another
+  line, and test/headings.py checks which headings count. All three need python3.
 - That the two calculations agree, and that the order of the records makes no difference, on random
   herds with overlapping generations.
 - All that `rank` and `pair` print, against a plain model on random herds, and each command's warning
