@@ -5,63 +5,81 @@ import ./fakes { FakeOldModule }
 import ./herds
 import ./old_module { OldModule, Record }
 
+with scenarios
+
 const ranking_for_luna: [u8] = embed "../testdata/rank_luna.txt"
 
 fn with_tool(scene: fn()) { scenarios.run(main, autostart: false, scene) }
 
-test "a sound pedigree is summed up" with scenarios {
-  stdout = "The pedigree is sound: 40 animals in 5 generations, 18 with an unknown parent.\n"
-  with_tool(() => {
-    expect run_command("-r testdata/farm check") == CommandResult { stdout }
-  })
+// Runs one command to its end.
+fn alpaca(arguments: Str) -> CommandResult {
+  var ran = CommandResult {}
+  with_tool(() => { ran = run_command(arguments) })
+  ran
 }
 
-test "a loop stops the program, and is shown" with scenarios {
-  stderr = """
-    alpaca: the records can't be used.
+fn expect_output(arguments: Str, stdout: Str) {
+  expect alpaca(arguments) == CommandResult { stdout }
+}
+
+fn expect_bad_records(arguments: Str, message: Str) {
+  expect alpaca(arguments) == CommandResult { exit_code: 1, stderr: "alpaca: {message}\n" }
+}
+
+fn expect_refusal(arguments: Str, message: Str) {
+  expect alpaca(arguments) == CommandResult { exit_code: 2, stderr: "alpaca: {message}\n" }
+}
+
+fn every_command(female: Str, male: Str) -> List<Text> {
+  ["check", "rank {female}", "pair {female} {male}", "plan", "compare", "compare {female}"]
+}
+
+// The real loader reads both folders, and the command gets their records as if they were in one.
+fn farm_with(added: grants.Readable) -> FakeOldModule {
+  farm = old_module.load(grants.readable("testdata/farm"))
+  FakeOldModule { records: farm + old_module.load(added) }
+}
+
+test "a sound pedigree is summed up" {
+  stdout = "The pedigree is sound: 40 animals in 5 generations, 18 with an unknown parent.\n"
+  expect_output("-r testdata/farm check", stdout)
+}
+
+test "a loop stops every command, and is shown" {
+  message = """
+    the records can't be used.
     Abel (1) is listed as its own ancestor:
       herd.csv:3: the dam of Abel (1) is 2
       herd.csv:4: the sire of Bea (2) is 3
       herd.csv:5: the sire of Cain (3) is 1
-
     """
-  with_tool(() => {
-    for command in ["check", "rank Dot", "pair Dot Cain", "plan", "compare"] {
-      expect run_command("-r testdata/loop {command}") == CommandResult { exit_code: 1, stderr }
-    }
-  })
+  for command in every_command("Dot", "Cain") {
+    expect_bad_records("-r testdata/loop {command}", message)
+  }
 }
 
-test "other mistakes are all listed at once" with scenarios {
-  stderr = """
-    alpaca: the records can't be used.
+test "repeated ids and wrong or missing parents are all listed at once" {
+  message = """
+    the records can't be used.
     herd.csv:5: the id 1 is already used at herd.csv:2
     herd.csv:3: the dam of Bea (2) is 1, who isn't female
     herd.csv:4: the sire of Cain (3) is I, who has no record
-
     """
-  with_tool(() => {
-    expect run_command("-r testdata/muddled check") == CommandResult { exit_code: 1, stderr }
-  })
+  expect_bad_records("-r testdata/muddled check", message)
 }
 
-test "a file that can't be loaded is reported" with scenarios {
-  stderr = "alpaca: can't load the records: herd.csv:2: the id is blank\n"
-  with_tool(() => {
-    expect run_command("-r testdata/no_id check") == CommandResult { exit_code: 1, stderr }
-  })
+test "a file that can't be loaded is reported" {
+  message = "can't load the records: herd.csv:2: the id is blank"
+  expect_bad_records("-r testdata/no_id check", message)
 }
 
-test "sires are ranked for a female, by her id or her name" with scenarios {
-  with_tool(() => {
-    for female in ["H16", "luna"] {
-      expect run_command("-r testdata/farm rank {female}")
-        == CommandResult { stdout: ranking_for_luna.utf8_lossy() }
-    }
-  })
+test "sires are ranked for a female, by her id or her name" {
+  for female in ["H16", "luna"] {
+    expect_output("-r testdata/farm rank {female}", ranking_for_luna.utf8_lossy())
+  }
 }
 
-test "of males with the same figure and verdict, the best recorded comes first" with scenarios {
+test "of males with the same figure and verdict, the best recorded comes first" {
   stdout = """
     Sires for Luna (F1), by how inbred the cria would be.
     Her ancestry: 0 of 14 known, back to her great-grandparents.
@@ -80,12 +98,10 @@ test "of males with the same figure and verdict, the best recorded comes first" 
     -  Ghost (G1)     unknown  CAN'T TELL   0 of 14  none on record
 
     """
-  with_tool(() => {
-    expect run_command("-r testdata/tied_males rank Luna") == CommandResult { stdout }
-  })
+  expect_output("-r testdata/tied_males rank Luna", stdout)
 }
 
-test "the figure comes before the ancestry count, and the id after it" with scenarios {
+test "the figure comes before the ancestry count, and the id after it" {
   stdout = """
     Sires for Luna (F1), by how inbred the cria would be.
     Her ancestry: 2 of 14 known, back to her great-grandparents.
@@ -99,19 +115,14 @@ test "the figure comes before the ancestry count, and the id after it" with scen
     4  Alder (M1)  at least 12.50%  VERY CLOSE   2 of 14  Inca (S1)
 
     """
-  with_tool(() => {
-    expect run_command("-r testdata/tied_figures rank Luna") == CommandResult { stdout }
-  })
+  expect_output("-r testdata/tied_figures rank Luna", stdout)
 }
 
-test "a male can't be the dam" with scenarios {
-  stderr = "alpaca: there's no female with the id or name 'Orion'\n"
-  with_tool(() => {
-    expect run_command("-r testdata/farm rank Orion") == CommandResult { exit_code: 2, stderr }
-  })
+test "a male can't be the dam" {
+  expect_refusal("-r testdata/farm rank Orion", "there's no female with the id or name 'Orion'")
 }
 
-test "one pair is shown with all that they share" with scenarios {
+test "one pair is shown with all that they share" {
   stdout = """
     A cria of Luna (H16) by Moss (H21)
     Inbreeding: 3.12%
@@ -127,12 +138,10 @@ test "one pair is shown with all that they share" with scenarios {
     Sisa (H08)       great-granddam   4 generations back
 
     """
-  with_tool(() => {
-    expect run_command("-r testdata/farm pair Luna Moss") == CommandResult { stdout }
-  })
+  expect_output("-r testdata/farm pair Luna Moss", stdout)
 }
 
-test "a male of unknown parents isn't called unrelated when he's asked for" with scenarios {
+test "a male of unknown parents isn't called unrelated when he's asked for" {
   stdout = """
     A cria of Fern (R16) by Inca (H01)
     He's listed as not available.
@@ -144,28 +153,24 @@ test "a male of unknown parents isn't called unrelated when he's asked for" with
     No shared ancestor is on record.
 
     """
-  with_tool(() => {
-    expect run_command("-r testdata/farm pair Fern Inca") == CommandResult { stdout }
-  })
+  expect_output("-r testdata/farm pair Fern Inca", stdout)
 }
 
-test "the herd's coefficients, or a female's matches, are compared" with scenarios {
-  with_tool(() => {
-    whole = run_command("-r testdata/farm compare")
-    expect whole.exit_code == 0
-    expect whole.stdout.contains("\nPepper (H18)  0.1250000000000  0.1250000000000  agree\n")
-    expect whole.stdout.ends_with("agree within rounding: 22 agree, 0 differ, 0 not compared.\n")
+test "the herd's coefficients, or a female's matches, are compared" {
+  whole = alpaca("-r testdata/farm compare")
+  expect whole.exit_code == 0
+  expect whole.stdout.contains("\nPepper (H18)  0.1250000000000  0.1250000000000  agree\n")
+  expect whole.stdout.ends_with("agree within rounding: 22 agree, 0 differ, 0 not compared.\n")
 
-    hers = run_command("-r testdata/farm compare Luna")
-    expect hers.exit_code == 0
-    expect hers.stdout.contains("\nMoss (H21)       0.0312500000000  0.0312500000000  agree\n")
-    expect hers.stdout.lines()
-      .any(line => line.starts_with("Ghost") and line.contains("unknown parent"))
-    expect hers.stdout.ends_with("agree within rounding: 10 agree, 0 differ, 0 not compared.\n")
-  })
+  hers = alpaca("-r testdata/farm compare Luna")
+  expect hers.exit_code == 0
+  expect hers.stdout.contains("\nMoss (H21)       0.0312500000000  0.0312500000000  agree\n")
+  expect hers.stdout.lines()
+    .any(line => line.starts_with("Ghost") and line.contains("unknown parent"))
+  expect hers.stdout.ends_with("agree within rounding: 10 agree, 0 differ, 0 not compared.\n")
 }
 
-test "a sire called Unknown isn't a known parent, or a shared one" with scenarios {
+test "a sire called Unknown isn't a known parent, or a shared one" {
   stdout = """
     Sires for Luna (F1), by how inbred the cria would be.
     Her ancestry: 0 of 14 known, back to her great-grandparents.
@@ -180,12 +185,10 @@ test "a sire called Unknown isn't a known parent, or a shared one" with scenario
     -  Rusty (M1)     unknown  CAN'T TELL   1 of 14  none on record
 
     """
-  with_tool(() => {
-    expect run_command("-r testdata/unknown_sire rank Luna") == CommandResult { stdout }
-  })
+  expect_output("-r testdata/unknown_sire rank Luna", stdout)
 }
 
-test "a stand-in for a great-grandsire leaves the ancestry thin" with scenarios {
+test "a stand-in for a great-grandsire leaves the ancestry thin" {
   stdout = """
     A cria of Luna (L1) by Zephyr (Z1)
     Inbreeding: unknown
@@ -196,20 +199,15 @@ test "a stand-in for a great-grandsire leaves the ancestry thin" with scenarios 
     No shared ancestor is on record.
 
     """
-  with_tool(() => {
-    expect run_command("-r testdata/unknown_great_grandsire pair Luna Zephyr")
-      == CommandResult { stdout }
-  })
+  expect_output("-r testdata/unknown_great_grandsire pair Luna Zephyr", stdout)
 }
 
-test "all eight stand-ins are unknown parents, but not an id or a name like one" with scenarios {
+test "all eight stand-ins are unknown parents, but not an id or a name like one" {
   stdout = "The pedigree is sound: 6 animals in 3 generations, 4 with an unknown parent.\n"
-  with_tool(() => {
-    expect run_command("-r testdata/stand_in_words check") == CommandResult { stdout }
-  })
+  expect_output("-r testdata/stand_in_words check", stdout)
 }
 
-test "both calculations take a stand-in for an unknown parent" with scenarios {
+test "both calculations take a stand-in for an unknown parent" {
   stdout = """
     These count only recorded ancestors, so a 0 doesn't mean that a match is safe.
 
@@ -220,57 +218,41 @@ test "both calculations take a stand-in for an unknown parent" with scenarios {
     The two calculations agree within rounding: 2 agree, 0 differ, 0 not compared.
 
     """
-  with_tool(() => {
-    expect run_command("-r testdata/zero_parents compare") == CommandResult { stdout }
-  })
+  expect_output("-r testdata/zero_parents compare", stdout)
 }
 
-test "a row whose id is a stand-in is refused by every command" with scenarios {
-  stderr = "alpaca: the records can't be used.\n"
+test "a row whose id is a stand-in is refused by every command" {
+  message = "the records can't be used.\n"
     + "herd.csv:7: the id 'Unknown' is a stand-in for an unknown parent, "
-    + "so remove the row or give the animal another id\n"
-  with_tool(() => {
-    for command in ["check", "rank Luna", "pair Luna Moss", "plan", "compare", "compare Luna"] {
-      expect run_command("-r testdata/unknown_row {command}")
-        == CommandResult { exit_code: 1, stderr }
-    }
-  })
+    + "so remove the row or give the animal another id"
+  for command in every_command("Luna", "Moss") {
+    expect_bad_records("-r testdata/unknown_row {command}", message)
+  }
 }
 
-test "a max_females that isn't a number is refused by every command" with scenarios {
-  stderr = "alpaca: can't load the records: "
-    + "herd.csv:3: max_females must be a whole number from 0 to 999 or blank, not 'n/a'\n"
-  with_tool(() => {
-    for command in ["check", "rank Luna", "pair Luna Alder", "plan", "compare"] {
-      expect run_command("-r testdata/bad_limit {command}")
-        == CommandResult { exit_code: 1, stderr }
-    }
-  })
+test "a max_females that isn't a number is refused by every command" {
+  message = "can't load the records: "
+    + "herd.csv:3: max_females must be a whole number from 0 to 999 or blank, not 'n/a'"
+  for command in every_command("Luna", "Alder") {
+    expect_bad_records("-r testdata/bad_limit {command}", message)
+  }
 }
 
-test "a quote that isn't closed on its line is refused by every command" with scenarios {
+test "a quote that isn't closed on its line is refused by every command" {
   (folder, line) = each(
     ("comma_in_open_quote", 2),
     ("three_ditto_marks", 3),
     ("ditto_over_gelding", 2),
     ("note_of_two_lines", 4),
   )
-  stderr = "alpaca: can't load the records: new.csv:{line}: a quote isn't closed on its line. "
-    + "Close it, or take the line break out of the cell.\n"
-  with_tool(() => {
-    for command in ["check", "rank Luna", "pair Luna Nero", "plan", "compare"] {
-      expect run_command("-r testdata/{folder} {command}") == CommandResult { exit_code: 1, stderr }
-    }
-  })
+  message = "can't load the records: new.csv:{line}: a quote isn't closed on its line. "
+    + "Close it, or take the line break out of the cell."
+  for command in every_command("Luna", "Nero") {
+    expect_bad_records("-r testdata/{folder} {command}", message)
+  }
 }
 
-// The real loader reads both folders, and the command gets their records as if they were in one.
-fn farm_with(added: grants.Readable) -> FakeOldModule {
-  farm = old_module.load(grants.readable("testdata/farm"))
-  FakeOldModule { records: farm + old_module.load(added) }
-}
-
-test "commas and quotes within one line are read" with scenarios {
+test "commas and quotes within one line are read" {
   stdout = """
     Sires for Luna (H16), by how inbred the cria would be.
     Her ancestry: 14 of 14 known, back to her great-grandparents.
@@ -299,22 +281,18 @@ test "commas and quotes within one line are read" with scenarios {
 
     """
   with OldModule = farm_with(grants.readable("testdata/closed_quotes")) {
-    with_tool(() => {
-      expect run_command("-r herd rank Luna") == CommandResult { stdout }
-    })
+    expect_output("-r herd rank Luna", stdout)
   }
 }
 
-test "a male who's marked no under Available? isn't planned or listed" with scenarios {
+test "a male who's marked no under Available? isn't planned or listed" {
   with OldModule = farm_with(grants.readable("testdata/marked_no")) {
-    with_tool(() => {
-      plan = run_command("-r herd plan Luna").stdout
-      expect plan.contains("\nLuna (H16)  Zephyr (R15) ") and not plan.contains("Nero")
-    })
+    plan = alpaca("-r herd plan Luna").stdout
+    expect plan.contains("\nLuna (H16)  Zephyr (R15) ") and not plan.contains("Nero")
   }
 }
 
-test "Available? and Max females count, but Available 2026 doesn't" with scenarios {
+test "Available? and Max females count, but Available 2026 doesn't" {
   stdout = """
     Season plan. Females with a sire: 2 of 2.
 
@@ -339,21 +317,16 @@ test "Available? and Max females count, but Available 2026 doesn't" with scenari
 
     """
   with OldModule = farm_with(grants.readable("testdata/loose_headings")) {
-    with_tool(() => {
-      expect run_command("-r herd plan Luna Pepper") == CommandResult { stdout }
-    })
+    expect_output("-r herd plan Luna Pepper", stdout)
   }
 }
 
-test "two headings that count as the same column are refused" with scenarios {
-  stderr = "alpaca: can't load the records: new.csv:1: there are two available columns\n"
-  with_tool(() => {
-    expect run_command("-r testdata/two_available_columns check")
-      == CommandResult { exit_code: 1, stderr }
-  })
+test "two headings that count as the same column are refused" {
+  message = "can't load the records: new.csv:1: there are two available columns"
+  expect_bad_records("-r testdata/two_available_columns check", message)
 }
 
-test "a reader that goes away ends the program quietly" with scenarios {
+test "a reader that goes away ends the program quietly" {
   with_tool(() => {
     process = start_command("-r testdata/farm rank Luna")
     process.close_output()
@@ -366,7 +339,7 @@ fn old_module_saying(figures: [F64]) -> FakeOldModule {
   FakeOldModule { records: herds.sibling_line(2), figures }
 }
 
-test "a disagreement exits with 3, and is shown" with scenarios {
+test "a disagreement exits with 3, and is shown" {
   stdout = """
     These count only recorded ancestors, so a 0 doesn't mean that a match is safe.
 
@@ -380,72 +353,59 @@ test "a disagreement exits with 3, and is shown" with scenarios {
 
     """
   with OldModule = old_module_saying([0.0, 0.0, 0.25, 0.25000000001]) {
-    with_tool(() => {
-      expect run_command("-r herd compare") == CommandResult { exit_code: 3, stdout }
-    })
+    expect alpaca("-r herd compare") == CommandResult { exit_code: 3, stdout }
   }
 }
 
 fn expect_comparison(command: Str, figures: [F64], exit_code: Int, conclusion: Str) {
   with OldModule = old_module_saying(figures) {
-    with_tool(() => {
-      ran = run_command("-r herd {command}")
-      expect ran.exit_code == exit_code and ran.stdout.lines().last() == conclusion
-    })
+    ran = alpaca("-r herd {command}")
+    expect ran.exit_code == exit_code and ran.stdout.lines().last() == conclusion
   }
 }
 
-test "a female's matches exit with 3 if one differs" with scenarios {
+test "a female's matches exit with 3 if one differs" {
   conclusion = "The two calculations DISAGREE: 2 agree, 1 differ, 0 not compared."
   expect_comparison("compare f1", [0.25, 0.0, 0.375], 3, conclusion)
 }
 
-test "a comparison that runs out of time exits with 4, however far it got" with scenarios {
+test "a comparison that runs out of time exits with 4, however far it got" {
   done = each(0..4)
   counts = "{done} agree, 0 differ, {4 - done} not compared"
   conclusion = "UNFINISHED, as the old module reached --time-limit: {counts}."
   expect_comparison("compare", [0.0, 0.0, 0.25].first_items(done), 4, conclusion)
 }
 
-test "the old module gets ten seconds, or what --time-limit says" with scenarios {
+test "the old module gets ten seconds, or what --time-limit says" {
   (option, limit) = each(("", 10s), ("--time-limit 90s", 90s))
   with OldModule = old_module_saying([]) {
-    with_tool(() => {
-      started = Clock.monotonic()
-      expect run_command("-r herd compare {option}").exit_code == 4
-      expect (Clock.monotonic() - started).seconds() == limit.seconds()
-    })
+    started = Clock.monotonic()
+    expect alpaca("-r herd compare {option}").exit_code == 4
+    expect (Clock.monotonic() - started).seconds() == limit.seconds()
   }
 }
 
-test "a disagreement outranks running out of time" with scenarios {
+test "a disagreement outranks running out of time" {
   conclusion = "The two calculations DISAGREE: 0 agree, 1 differ, 3 not compared."
   expect_comparison("compare", [0.5], 3, conclusion)
 }
 
-test "a herd with no birth to compare isn't said to agree" with scenarios {
+test "a herd with no birth to compare isn't said to agree" {
   with OldModule = FakeOldModule { records: [herds.male("a"), herds.female("b", "a")] } {
-    with_tool(() => {
-      expect run_command("-r herd compare")
-        == CommandResult { stdout: "There's no mating to compare.\n" }
-    })
+    expect_output("-r herd compare", "There's no mating to compare.\n")
   }
 }
 
-test "a loader that gives no answer isn't taken for an empty herd" with scenarios {
-  stderr = "alpaca: can't load the records: the loader gave no answer\n"
+test "a loader that gives no answer isn't taken for an empty herd" {
+  message = "can't load the records: the loader gave no answer"
   OldModule.load.answer_next(each(:timed_out, :canceled, :malformed))
-  with_tool(() => {
-    expect run_command("-r testdata/farm check") == CommandResult { exit_code: 1, stderr }
-  })
+  expect_bad_records("-r testdata/farm check", message)
 }
 
-test "a wrong command exits with 2" with scenarios {
-  with_tool(() => {
-    for arguments in ["check", "-r testdata/farm", "-r testdata/farm compare Orion"] {
-      expect run_command(arguments) is CommandResult { exit_code: 2, stdout: "", .. }
-    }
-  })
+test "a wrong command exits with 2" {
+  for arguments in ["check", "-r testdata/farm", "-r testdata/farm compare Orion"] {
+    expect alpaca(arguments) is CommandResult { exit_code: 2, stdout: "", .. }
+  }
 }
 
 // What each command has to say about one male.
@@ -454,35 +414,33 @@ data Wording { figure: Text, verdict: Text, heading: Text, caution: Text, doubt:
 // Runs every command that shows his1 as a match for her1.
 fn expect_wording(records: [Record], coefficient: F64, wording: Wording) {
   with OldModule = FakeOldModule { records, figures: [coefficient] } {
-    with_tool(() => {
-      pair = run_command("-r herd pair her1 his1").stdout.lines()
-      expect pair[1] == "Inbreeding: {wording.figure}" and pair[2] == "Verdict: {wording.verdict}"
-      expect pair[4] == wording.caution
+    pair = alpaca("-r herd pair her1 his1").stdout.lines()
+    expect pair[1] == "Inbreeding: {wording.figure}" and pair[2] == "Verdict: {wording.verdict}"
+    expect pair[4] == wording.caution
 
-      [.., heading, _, row] = run_command("-r herd rank her1").stdout.lines() else panic("no table")
-      expect heading == wording.heading
-      expect row.words().list().join(" ").contains("his1 {wording.figure} {wording.verdict} ")
+    [.., heading, _, row] = alpaca("-r herd rank her1").stdout.lines() else panic("no table")
+    expect heading == wording.heading
+    expect row.words().list().join(" ").contains("his1 {wording.figure} {wording.verdict} ")
 
-      // A plan words the match alike, if it's allowed.
-      plan = run_command("-r herd plan her1").stdout.lines()
-      if wording.verdict == "CLOSE" or wording.heading.starts_with("Unknown parent") {
-        expect plan[4].ends_with("no male is allowed")
-      } else {
-        expect plan[2] == wording.heading
-        expect plan[4].words()
-          .list()
-          .join(" ")
-          .starts_with("her1 his1 {wording.figure} {wording.verdict} ")
-      }
+    // A plan words the match alike, if it's allowed.
+    plan = alpaca("-r herd plan her1").stdout.lines()
+    if wording.verdict == "CLOSE" or wording.heading.starts_with("Unknown parent") {
+      expect plan[4].ends_with("no male is allowed")
+    } else {
+      expect plan[2] == wording.heading
+      expect plan[4].words()
+        .list()
+        .join(" ")
+        .starts_with("her1 his1 {wording.figure} {wording.verdict} ")
+    }
 
-      compared = run_command("-r herd compare her1").stdout.lines()
-      expect compared[0].ends_with("a 0 doesn't mean that a match is safe.")
-      expect compared[3].starts_with("his1 ") and compared[3].ends_with("  agree{wording.doubt}")
-    })
+    compared = alpaca("-r herd compare her1").stdout.lines()
+    expect compared[0].ends_with("a 0 doesn't mean that a match is safe.")
+    expect compared[3].starts_with("his1 ") and compared[3].ends_with("  agree{wording.doubt}")
   }
 }
 
-test "a gap at any place in either family tree is warned of by every command" with scenarios {
+test "a gap at any place in either family tree is warned of by every command" {
   gap = each(2..=15)
   is_his = each(true, false)
   is_related = each(true, false)
@@ -521,7 +479,7 @@ test "a gap at any place in either family tree is warned of by every command" wi
   expect_wording(records, if is_related { coefficient } else { 0.0 }, wording)
 }
 
-test "with no gap, the same two are unrelated, and there's no warning" with scenarios {
+test "with no gap, the same two are unrelated, and there's no warning" {
   records =
     herds.family_tree("his", :male, none, none) + herds.family_tree("her", :female, none, none)
   expect_wording(records, 0.0, Wording {
@@ -533,7 +491,7 @@ test "with no gap, the same two are unrelated, and there's no warning" with scen
   })
 }
 
-test "a female gives way to one who has no other match" with scenarios {
+test "a female gives way to one who has no other match" {
   stdout = """
     Season plan. Females with a sire: 2 of 2.
 
@@ -548,12 +506,10 @@ test "a female gives way to one who has no other match" with scenarios {
     Birch (M2)        1      1
 
     """
-  with_tool(() => {
-    expect run_command("-r testdata/one_good_match plan --per-male 1") == CommandResult { stdout }
-  })
+  expect_output("-r testdata/one_good_match plan --per-male 1", stdout)
 }
 
-test "a plan has as many well-recorded matches as it can" with scenarios {
+test "a plan has as many well-recorded matches as it can" {
   stdout = """
     Season plan. Females with a sire: 4 of 4.
 
@@ -581,13 +537,10 @@ test "a plan has as many well-recorded matches as it can" with scenarios {
     Not used, for an unknown parent: Ghost (H23), Rusty (H24)
 
     """
-  with_tool(() => {
-    expect run_command("-r testdata/farm plan Pepper Luna Hazel Fern --per-male 1")
-      == CommandResult { stdout }
-  })
+  expect_output("-r testdata/farm plan Pepper Luna Hazel Fern --per-male 1", stdout)
 }
 
-test "a plan has the lowest total inbreeding" with scenarios {
+test "a plan has the lowest total inbreeding" {
   stdout = """
     Season plan. Females with a sire: 2 of 2.
 
@@ -602,12 +555,10 @@ test "a plan has the lowest total inbreeding" with scenarios {
     Birch (M2)        1      1
 
     """
-  with_tool(() => {
-    expect run_command("-r testdata/lowest_total plan --per-male 1") == CommandResult { stdout }
-  })
+  expect_output("-r testdata/lowest_total plan --per-male 1", stdout)
 }
 
-test "a plan says who goes without and why, and which males aren't used" with scenarios {
+test "a plan says who goes without and why, and which males aren't used" {
   stdout = """
     Season plan. Females with a sire: 3 of 6.
 
@@ -632,12 +583,10 @@ test "a plan says who goes without and why, and which males aren't used" with sc
     Not used, for an unknown parent: Ghost (M4), Rusty (M5)
 
     """
-  with_tool(() => {
-    expect run_command("-r testdata/own_limits plan --per-male 1") == CommandResult { stdout }
-  })
+  expect_output("-r testdata/own_limits plan --per-male 1", stdout)
 }
 
-test "named females are planned once each, and the first by id chooses first" with scenarios {
+test "named females are planned once each, and the first by id chooses first" {
   stdout = """
     Season plan. Females with a sire: 3 of 3.
 
@@ -653,13 +602,10 @@ test "named females are planned once each, and the first by id chooses first" wi
     Birch (M2)        1      1
 
     """
-  with_tool(() => {
-    expect run_command("-r testdata/named_females plan luna Daisy Bella F9")
-      == CommandResult { stdout }
-  })
+  expect_output("-r testdata/named_females plan luna Daisy Bella F9", stdout)
 }
 
-test "a female whose only match is CLOSE goes without" with scenarios {
+test "a female whose only match is CLOSE goes without" {
   stdout = """
     Season plan. Females with a sire: 0 of 1.
 
@@ -672,41 +618,33 @@ test "a female whose only match is CLOSE goes without" with scenarios {
     Jasper (M1)        0     10
 
     """
-  with_tool(() => {
-    expect run_command("-r testdata/only_a_cousin plan") == CommandResult { stdout }
-  })
+  expect_output("-r testdata/only_a_cousin plan", stdout)
 }
 
-test "a female whom rank would refuse is refused, with no plan" with scenarios {
-  stderr = "alpaca: there's no female with the id or name 'Alder'\n"
-  with_tool(() => {
-    expect run_command("-r testdata/one_good_match plan Bella Alder")
-      == CommandResult { exit_code: 2, stderr }
-  })
+test "a female whom rank would refuse is refused, with no plan" {
+  expect_refusal(
+    "-r testdata/one_good_match plan Bella Alder",
+    "there's no female with the id or name 'Alder'",
+  )
 }
 
-test "--per-male is from 1 to 999" with scenarios {
-  with_tool(() => {
-    for limit in ["0", "1000", "-1", "1.5", "1e2", "0x10", "1_0", "ten", ""] {
-      expect run_command("-r testdata/farm plan --per-male={limit}")
-        is CommandResult { exit_code: 2, stdout: "", .. }
-    }
+test "--per-male is from 1 to 999" {
+  for limit in ["0", "1000", "-1", "1.5", "1e2", "0x10", "1_0", "ten", ""] {
+    expect alpaca("-r testdata/farm plan --per-male={limit}")
+      is CommandResult { exit_code: 2, stdout: "", .. }
+  }
 
-    most = run_command("-r testdata/only_a_cousin plan --per-male 999")
-    expect most.stdout.ends_with("0    999\n")
-  })
+  most = alpaca("-r testdata/only_a_cousin plan --per-male 999")
+  expect most.stdout.ends_with("0    999\n")
 }
 
-test "a plan with no females and no males is only its count" with scenarios {
+test "a plan with no females and no males is only its count" {
   with OldModule = FakeOldModule {} {
-    with_tool(() => {
-      expect run_command("-r herd plan")
-        == CommandResult { stdout: "Season plan. Females with a sire: 0 of 0.\n" }
-    })
+    expect_output("-r herd plan", "Season plan. Females with a sire: 0 of 0.\n")
   }
 }
 
-test "a booked female gets her male, and the others are planned around her" with scenarios {
+test "a booked female gets her male, and the others are planned around her" {
   stdout = """
     Season plan. Females with a sire: 4 of 4.
 
@@ -734,15 +672,13 @@ test "a booked female gets her male, and the others are planned around her" with
     Not used, for an unknown parent: Ghost (H23), Rusty (H24)
 
     """
-  with_tool(() => {
-    expect run_command(
-      "-r testdata/farm plan Pepper Luna Hazel Fern --per-male 1 --book Luna=Zephyr"
-    ) == CommandResult { stdout }
-  })
+  expect_output(
+    "-r testdata/farm plan Pepper Luna Hazel Fern --per-male 1 --book Luna=Zephyr",
+    stdout,
+  )
 }
 
-test "a booked female joins those who are named, though another male ranks higher for her"
-    with scenarios {
+test "a booked female joins those who are named, though another male ranks higher for her" {
   stdout = """
     Season plan. Females with a sire: 2 of 2.
 
@@ -765,12 +701,10 @@ test "a booked female joins those who are named, though another male ranks highe
     Not used, for an unknown parent: Ghost (H23), Rusty (H24)
 
     """
-  with_tool(() => {
-    expect run_command("-r testdata/farm plan Pepper --book Luna=Moss") == CommandResult { stdout }
-  })
+  expect_output("-r testdata/farm plan Pepper --book Luna=Moss", stdout)
 }
 
-test "a booked female who's marked no joins the usual females" with scenarios {
+test "a booked female who's marked no joins the usual females" {
   stdout = """
     Season plan. Females with a sire: 2 of 3.
 
@@ -792,13 +726,10 @@ test "a booked female who's marked no joins the usual females" with scenarios {
     Zephyr (R15)        1      1
 
     """
-  with_tool(() => {
-    expect run_command("-r testdata/two_sires plan --book Hazel=Zephyr --per-male 1")
-      == CommandResult { stdout }
-  })
+  expect_output("-r testdata/two_sires plan --book Hazel=Zephyr --per-male 1", stdout)
 }
 
-test "a booking is kept though another female then goes without" with scenarios {
+test "a booking is kept though another female then goes without" {
   stdout = """
     Season plan. Females with a sire: 1 of 2.
 
@@ -816,13 +747,10 @@ test "a booking is kept though another female then goes without" with scenarios 
     Birch (M2)        0      1
 
     """
-  with_tool(() => {
-    expect run_command("-r testdata/bookings plan --per-male 1 --book F1=M1")
-      == CommandResult { stdout }
-  })
+  expect_output("-r testdata/bookings plan --per-male 1 --book F1=M1", stdout)
 }
 
-test "the same pair twice counts once, and a male's other places are shared out" with scenarios {
+test "the same pair twice counts once, and a male's other places are shared out" {
   stdout = """
     Season plan. Females with a sire: 3 of 3.
 
@@ -838,100 +766,80 @@ test "the same pair twice counts once, and a male's other places are shared out"
     Birch (M2)        0      1
 
     """
-  with_tool(() => {
-    bookings = "--book Eve=Ash --book F1=M1 --book cleo=ash"
-    expect run_command("-r testdata/room_for_bookings plan {bookings} --per-male 1")
-      == CommandResult { stdout }
-  })
+  bookings = "--book Eve=Ash --book F1=M1 --book cleo=ash"
+  expect_output("-r testdata/room_for_bookings plan {bookings} --per-male 1", stdout)
 }
 
-fn expect_refusal(arguments: Str, message: Str) {
-  expect run_command(arguments) == CommandResult { exit_code: 2, stderr: "alpaca: {message}\n" }
-}
-
-test "a second folder is refused, however and wherever it's given" with scenarios {
+test "a second folder is refused, however and wherever it's given" {
   first = each("--records ", "--records=", "-r ", "-r") + "testdata/loop"
   second = each("--records ", "--records=", "-r ", "-r") + each("testdata/farm", "testdata/loop")
-  with_tool(() => {
-    for command in ["check", "rank Luna", "pair Luna Moss", "plan", "compare"] {
-      expect_refusal("{first} {second} {command}", "--records was given twice (see --help)")
-      expect_refusal("{first} {command} {second}", "--records was given twice (see --help)")
-      expect_refusal("{command} {first} {second}", "--records was given twice (see --help)")
-    }
-  })
+  for command in every_command("Luna", "Moss") {
+    expect_refusal("{first} {second} {command}", "--records was given twice (see --help)")
+    expect_refusal("{first} {command} {second}", "--records was given twice (see --help)")
+    expect_refusal("{command} {first} {second}", "--records was given twice (see --help)")
+  }
 }
 
-test "a second --per-male or --time-limit is refused, even if it's the same" with scenarios {
-  with_tool(() => {
-    for second in ["1", "2"] {
-      expect_refusal(
-        "-r testdata/farm plan --per-male 1 Luna --per-male {second}",
-        "--per-male was given twice (see --help)",
-      )
-      expect_refusal(
-        "-r testdata/farm compare --time-limit 1s --time-limit={second}s",
-        "--time-limit was given twice (see --help)",
-      )
-    }
-  })
+test "a second --per-male or --time-limit is refused, even if it's the same" {
+  for second in ["1", "2"] {
+    expect_refusal(
+      "-r testdata/farm plan --per-male 1 Luna --per-male {second}",
+      "--per-male was given twice (see --help)",
+    )
+    expect_refusal(
+      "-r testdata/farm compare --time-limit 1s --time-limit={second}s",
+      "--time-limit was given twice (see --help)",
+    )
+  }
 }
 
-test "a booking needs a female, an = and a male, and is split at the first =" with scenarios {
+test "a booking needs a female, an = and a male, and is split at the first =" {
   plan = "-r testdata/bookings plan --book"
-  with_tool(() => {
-    expect_refusal("{plan} Cleo=Asher", "there's no male with the id or name 'Asher'")
-    expect_refusal("{plan} Ash=Cleo", "there's no female with the id or name 'Ash'")
-    expect_refusal("{plan} Cleo=Ash=Birch", "there's no male with the id or name 'Ash=Birch'")
-    expect_refusal("{plan} Cleo=", "there's no male with the id or name ''")
-    for booking in ["Cleo", "Cleo Ash", "=Ash"] {
-      expect_refusal("{plan} {booking}", "--book takes NAME=VALUE (see --help)")
-    }
-  })
+  expect_refusal("{plan} Cleo=Asher", "there's no male with the id or name 'Asher'")
+  expect_refusal("{plan} Ash=Cleo", "there's no female with the id or name 'Ash'")
+  expect_refusal("{plan} Cleo=Ash=Birch", "there's no male with the id or name 'Ash=Birch'")
+  expect_refusal("{plan} Cleo=", "there's no male with the id or name ''")
+  for booking in ["Cleo", "Cleo Ash", "=Ash"] {
+    expect_refusal("{plan} {booking}", "--book takes NAME=VALUE (see --help)")
+  }
 }
 
-test "a female who's booked to two males is refused, in the same words for any order"
-    with scenarios {
+test "a female who's booked to two males is refused, in the same words for any order" {
   why = "the bookings can't be kept: Cleo (F1) is booked to both Ash (M1) and Birch (M2)"
-  with_tool(() => {
-    expect_refusal("-r testdata/bookings plan --book Cleo=Ash --book F1=Birch", why)
-    expect_refusal("-r testdata/bookings plan --book F1=Birch --book Cleo=Ash", why)
-  })
+  expect_refusal("-r testdata/bookings plan --book Cleo=Ash --book F1=Birch", why)
+  expect_refusal("-r testdata/bookings plan --book F1=Birch --book Cleo=Ash", why)
 }
 
 fn expect_unkept(arguments: Str, why: Str) {
   expect_refusal("-r testdata/{arguments}", "the bookings can't be kept: {why}")
 }
 
-test "a booking can't use a male who's unavailable, unknown or close kin" with scenarios {
-  with_tool(() => {
-    expect_unkept(
-      "own_limits plan --book Luna=Sold",
-      "Luna (F5) is booked to Sold (M6), but he's listed as not available",
-    )
-    expect_unkept(
-      "own_limits plan --book Luna=Rusty",
-      "Luna (F5) is booked to Rusty (M5), but he has an unknown parent",
-    )
-    expect_unkept(
-      "only_a_cousin plan --book Luna=Jasper",
-      "Luna (F1) is booked to Jasper (M1), but the match is CLOSE (at least 6.25%)",
-    )
-    expect_unkept(
-      "farm plan --book Luna=Orion",
-      "Luna (H16) is booked to Orion (H17), but the match is VERY CLOSE (25.00%)",
-    )
-  })
+test "a booking can't use a male who's unavailable, unknown or close kin" {
+  expect_unkept(
+    "own_limits plan --book Luna=Sold",
+    "Luna (F5) is booked to Sold (M6), but he's listed as not available",
+  )
+  expect_unkept(
+    "own_limits plan --book Luna=Rusty",
+    "Luna (F5) is booked to Rusty (M5), but he has an unknown parent",
+  )
+  expect_unkept(
+    "only_a_cousin plan --book Luna=Jasper",
+    "Luna (F1) is booked to Jasper (M1), but the match is CLOSE (at least 6.25%)",
+  )
+  expect_unkept(
+    "farm plan --book Luna=Orion",
+    "Luna (H16) is booked to Orion (H17), but the match is VERY CLOSE (25.00%)",
+  )
 }
 
-test "bookings can't take a male over his limit" with scenarios {
-  with_tool(() => {
-    expect_unkept(
-      "bookings plan --book Cleo=Ash --book Eve=Ash --per-male 1",
-      "Ash (M1) is booked for 2 females, but his limit is 1",
-    )
-    expect_unkept(
-      "own_limits plan --book Luna=Cedar",
-      "Cedar (M3) is booked for 1 female, but his limit is 0",
-    )
-  })
+test "bookings can't take a male over his limit" {
+  expect_unkept(
+    "bookings plan --book Cleo=Ash --book Eve=Ash --per-male 1",
+    "Ash (M1) is booked for 2 females, but his limit is 1",
+  )
+  expect_unkept(
+    "own_limits plan --book Luna=Cedar",
+    "Cedar (M3) is booked for 1 female, but his limit is 0",
+  )
 }
