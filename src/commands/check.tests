@@ -22,6 +22,16 @@ test "a loop stops every command, and is shown" {
   }
 }
 
+test "a loop is found though it runs through two files" {
+  message = """
+    the records can't be used.
+    Bea (F2) is listed as its own ancestor:
+      b.csv:2: the sire of Bea (F2) is M1
+      a.csv:3: the dam of Abel (M1) is F2
+    """
+  expect_bad_records("-r testdata/loop_across_files rank Luna", message)
+}
+
 test "repeated ids and wrong or missing parents are all listed at once" {
   message = """
     the records can't be used.

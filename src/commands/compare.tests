@@ -33,6 +33,20 @@ test "the herd's coefficients, or a female's matches, are compared" {
   expect hers.stdout.ends_with("agree within rounding: 10 agree, 0 differ, 0 not compared.\n")
 }
 
+test "a female is compared with the available males, each with his warning" {
+  stdout = """
+    These count only recorded ancestors, so a 0 doesn't mean that a match is safe.
+
+    Luna (F1) with  New coefficient  Old coefficient
+    Ghost (M3)      0.0000000000000  0.0000000000000  agree (unknown parent: may be her close relative)
+    Orion (M2)      0.2500000000000  0.2500000000000  agree (thin ancestry: may be higher)
+
+    The two calculations agree within rounding: 2 agree, 0 differ, 0 not compared.
+
+    """
+  expect_output("-r testdata/brother_and_stranger compare Luna", stdout)
+}
+
 test "a herd with no birth to compare isn't said to agree" {
   with OldModule = FakeOldModule { records: [herds.male("a"), herds.female("b", "a")] } {
     expect_output("-r herd compare", "There's no mating to compare.\n")

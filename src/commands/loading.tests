@@ -6,6 +6,9 @@ import ../old_module { OldModule }
 
 with scenarios
 
+const open_quote =
+  "a quote isn't closed on its line. Close it, or take the line break out of the cell."
+
 test "a file that can't be loaded is reported" {
   message = "can't load the records: herd.csv:2: the id is blank"
   expect_bad_records("-r testdata/no_id check", message)
@@ -32,11 +35,15 @@ test "a quote that isn't closed on its line is refused by every command" {
     ("ditto_over_gelding", 2),
     ("note_of_two_lines", 4),
   )
-  message = "can't load the records: new.csv:{line}: a quote isn't closed on its line. "
-    + "Close it, or take the line break out of the cell."
+  message = "can't load the records: new.csv:{line}: {open_quote}"
   for command in every_command("Luna", "Nero") {
     expect_bad_records("-r testdata/{folder} {command}", message)
   }
+}
+
+test "an open quote is reported ahead of an earlier bad row, and blank lines count" {
+  message = "can't load the records: herd.csv:4: {open_quote}"
+  expect_bad_records("-r testdata/bad_row_then_quote check", message)
 }
 
 test "commas and quotes within one line are read" {

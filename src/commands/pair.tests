@@ -37,3 +37,36 @@ test "a male of unknown parents isn't called unrelated when he's asked for" {
     """
   expect_output("-r testdata/farm pair Fern Inca", stdout)
 }
+
+test "her own sire is an ancestor that the two share" {
+  stdout = """
+    A cria of Luna (F1) by Atlas (M1)
+    He's listed as not available.
+    Inbreeding: at least 25.00%
+    Verdict: VERY CLOSE
+    Ancestry: hers 4 of 14, his 2 of 14
+    That's thin, so the true figure may be higher.
+
+    Shared ancestor  To her     To him
+    Atlas (M1)       sire       himself
+    Quilla (F0)      granddam   dam
+    Inca (M0)        grandsire  sire
+
+    """
+  expect_output("-r testdata/own_sire pair Luna Atlas", stdout)
+}
+
+test "an ancestor who's too distant to register is still shown, and not as 0.00%" {
+  stdout = """
+    A cria of F1 by Inca (M1)
+    Inbreeding: above 0%
+    Verdict: related
+    Ancestry: hers 3 of 14, his 0 of 14
+    He has an unknown parent, and may be her close relative.
+
+    Shared ancestor  To her               To him
+    Inca (M1)        13 generations back  himself
+
+    """
+  expect_output("-r testdata/distant_ancestor pair F1 Inca", stdout)
+}

@@ -151,3 +151,22 @@ test "--per-male is from 1 to 999" {
   most = alpaca("-r testdata/only_a_cousin plan --per-male 999")
   expect most.stdout.ends_with("0    999\n")
 }
+
+// The folder also has a female in a hidden file, and one in a subfolder.
+test "+5 and 007 are limits, and capitals come first in the order of id" {
+  stdout = """
+    Season plan. Females with a sire: 2 of 2.
+
+    Thin ancestry, his or hers: the true figure may be higher.
+    Female     Sire      Inbreeding  Verdict     Her ancestry  His ancestry
+    Dora (B1)  Ash (M1)     unknown  CAN'T TELL       0 of 14       2 of 14
+    Cleo (a1)  Ash (M1)     unknown  CAN'T TELL       0 of 14       2 of 14
+
+    Each male's share.
+    Sire        Females  Limit
+    Ash (M1)          2      7
+    Birch (M2)        0      5
+
+    """
+  expect_output("-r testdata/odd_numbers plan --per-male +5", stdout)
+}

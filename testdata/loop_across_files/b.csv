@@ -1,0 +1,2 @@
+id,name,sex,sire,dam,available
+F2,Bea,F,M1,,

@@ -1,0 +1,2 @@
+id,name,sex,sire,dam,available
+X1,Eve,F,,,

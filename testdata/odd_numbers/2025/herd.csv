@@ -1,0 +1,2 @@
+id,name,sex,sire,dam,available
+X2,Fern,F,,,
