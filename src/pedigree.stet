@@ -198,6 +198,28 @@ pub fn Pedigree.find_id(self, id: Str) -> Size? {
   @animals.find_where(animal => animal.record.id == id)
 }
 
+// These are positions in the pedigree, in order of id.
+pub spec fn Pedigree.is_in_order_of_id(self, positions: [Size]) -> Bool {
+  every at in positions { at < @animals.size } and every i in 0..positions.size {
+    every j in i..positions.size {
+      @animals[positions[i]].record.id <= @animals[positions[j]].record.id
+    }
+  }
+}
+
+// The positions of the animals that pass a test, in order of id.
+pub fn Pedigree.by_id(self, is_wanted: fn(Size) -> Bool) -> List<Size> {
+  claim every at in 0..@animals.size { result.count_of(at) == Int(is_wanted(at)) }
+  claim @is_in_order_of_id(result)
+
+  var wanted = List<Size>()
+  for at in 0..@animals.size {
+    if is_wanted(at) { wanted.push(at) }
+  }
+
+  wanted.sorted_by(at => @animals[at].record.id[..])
+}
+
 // No animal answers to what was asked for, or several namesakes do.
 pub data NotFound { asked: Text, sex: Sex, namesakes: List<Record> }
 

@@ -244,7 +244,7 @@ fn left_without(herd: Pedigree, plan: Plan) -> Text {
 
 fn shares(herd: Pedigree, plan: Plan) -> Text {
   var rows = List<List<Text>>(), unused = List<Text>()
-  for male in season.by_id(herd, at => ranking.is_candidate(herd.animals[at])) {
+  for male in herd.by_id(at => ranking.is_candidate(herd.animals[at])) {
     if herd.animals[male].sire is none or herd.animals[male].dam is none {
       unused.push(label_at(herd, male))
     } else {

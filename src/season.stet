@@ -32,28 +32,6 @@ pub spec fn Plan.gives(self, dam: Int, sire: Int) -> Bool {
   }
 }
 
-spec fn is_in_order_of_id(herd: Pedigree, animals: [Size]) -> Bool {
-  every at in animals { at < herd.animals.size } and every i in 0..animals.size {
-    every j in i..animals.size {
-      herd.animals[animals[i]].record.id <= herd.animals[animals[j]].record.id
-    }
-  }
-}
-
-// The positions of the animals that pass a test, in order of id.
-pub fn by_id(herd: Pedigree, is_wanted: fn(Size) -> Bool) -> List<Size> {
-  claim every at in result { at < herd.animals.size }
-  claim every at in 0..herd.animals.size { result.count_of(at) == Int(is_wanted(at)) }
-  claim is_in_order_of_id(herd, result)
-
-  var wanted = List<Size>()
-  for at in 0..herd.animals.size {
-    if is_wanted(at) { wanted.push(at) }
-  }
-
-  wanted.sorted_by(at => herd.animals[at].record.id[..])
-}
-
 // Finds each female and her male. Sorting them keeps their order from deciding which fault is
 // shown.
 pub fn find_bookings(herd: Pedigree, asked: [(Text, Text)]) -> List<Booking> {
@@ -84,13 +62,7 @@ pub fn find_bookings(herd: Pedigree, asked: [(Text, Text)]) -> List<Booking> {
 
 // The females who were asked for, or with none, all who are available, and any who are booked.
 pub fn females(herd: Pedigree, asked: [Text], bookings: [Booking]) -> List<Size> {
-  claim if succeeds { is_in_order_of_id(herd, result) }
-  claim if succeeds {
-    every booking in bookings {
-      if booking.dam < herd.animals.size { result.has(booking.dam) }
-    }
-  }
-
+  claim if succeeds { herd.is_in_order_of_id(result) }
   claim if succeeds {
     every at, animal in herd.animals {
       result.count_of(at)
@@ -105,7 +77,7 @@ pub fn females(herd: Pedigree, asked: [Text], bookings: [Booking]) -> List<Size>
   }
 
   named = asked.map(female => herd.find(female, :female))
-  by_id(herd, at => {
+  herd.by_id(at => {
     if bookings.any(booking => booking.dam == at) { return true }
     record = herd.animals[at].record
     if asked.is_empty() { record.sex is :female and record.is_available } else { named.has(at) }
