@@ -2,8 +2,8 @@
 part proofs/season
 
 import ./aims { Choices }
-import ./kinship { Matrix, textbook }
-import ./old_module { Record }
+import ./allowed { allowed_for, are_all_allowed, is_allowed, may_cover }
+import ./kinship { Matrix }
 import ./pedigree { Pedigree }
 import ./ranking { Match }
 import ./search
@@ -82,39 +82,6 @@ pub fn females(herd: Pedigree, asked: [Text], bookings: [Booking]) -> List<Size>
     record = herd.animals[at].record
     if asked.is_empty() { record.sex is :female and record.is_available } else { named.has(at) }
   })
-}
-
-fn is_allowed(judged: Match) -> Bool {
-  judged.evidence is not :unknown_parent and judged.verdict is :unrelated | :cannot_tell | :related
-}
-
-// He's available, his record names both parents, and their cria would be under 6.25% inbred.
-spec fn may_cover(herd: Pedigree, sire: Int, dam: Int) -> Bool {
-  0 <= sire < herd.animals.size
-    and herd.animals[sire].record
-      is Record { sex: :male, is_available: true, sire: some(_), dam: some(_), .. }
-    and textbook(herd, sire, dam) * 10_000 < 625 * kinship.one
-}
-
-// These are all the matches that a female may have, as `pair` judges them.
-spec fn are_all_allowed(matches: [Match], herd: Pedigree, dam: Int) -> Bool {
-  every judged in matches {
-    may_cover(herd, judged.sire, dam) and ranking.is_right(judged, herd, dam)
-  }
-    and every sire in 0..herd.animals.size {
-      if may_cover(herd, sire, dam) {
-        any judged in matches { judged.sire == sire }
-      }
-    }
-}
-
-fn allowed_for(herd: Pedigree, matrix: Matrix, dam: Size) -> List<Match> {
-  proved require matrix.is_for(herd)
-  claim are_all_allowed(result, herd, dam)
-
-  ranked = ranking.rank(herd, matrix, dam)
-  prove every judged in ranked { is_allowed(judged) == may_cover(herd, judged.sire, dam) }
-  ranked.filter(is_allowed)
 }
 
 spec fn is_booked_to(bookings: [Booking], dam: Int, sire: Int) -> Bool {

@@ -1,4 +1,5 @@
 import ./herds { female, male }
+import ./old_module { Record }
 
 fn ids(herd: Pedigree, animals: [Size]) -> List<Text> {
   animals.map(at => herd.animals[at].record.id)
