@@ -2,6 +2,7 @@
 import cli
 import grants
 import io
+import ./bookings { Clash, find_bookings }
 import ./comparison { are_all_births, are_all_matches }
 import ./kinship { Matrix }
 import ./old_module
@@ -62,7 +63,7 @@ fn run(command: Command, herd: Pedigree) -> u8 {
   claim if succeeds and command is :plan(females, options) {
     any report.planned(_, shown) returned text {
       io.printed() == text.bytes and any season.plan(_, _, _, bookings, per_male) returned made {
-        bookings == season.find_bookings(herd, options.book)
+        bookings == find_bookings(herd, options.book)
           and shown.dams == season.females(herd, females, bookings)
           and per_male == options.per_male
           and made == shown
@@ -109,7 +110,7 @@ fn run(command: Command, herd: Pedigree) -> u8 {
       io.write_stdout(report.pair(herd, dam, ranking.judge(herd, Matrix.of(herd), sire, dam)))
     }
     :plan(females, options) => {
-      bookings = season.find_bookings(herd, options.book)
+      bookings = find_bookings(herd, options.book)
       dams = season.females(herd, females, bookings)
       plan = season.plan(herd, Matrix.of(herd), dams, bookings, options.per_male)
       io.write_stdout(report.planned(herd, plan))
@@ -152,7 +153,7 @@ fn main() -> u8 {
   run(options.command, herd) catch e {
     match e {
       pedigree.NotFound(failure) => stop(2, report.not_found(failure))
-      season.Clash(clash) => stop(2, report.unkept(herd, clash))
+      Clash(clash) => stop(2, report.unkept(herd, clash))
       io.Error { reason: :closed, .. } => 141  // as after `| head`, which needs no message
       io.Error(reason) => stop(2, "the output is incomplete: {reason}")
     }

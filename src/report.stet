@@ -2,12 +2,13 @@
 import printf
 import unicode
 import ./ancestry { full_record, places_filled }
+import ./bookings { Clash }
 import ./comparison { Outcome, Row }
 import ./kinship
 import ./old_module { Record, Sex }
 import ./pedigree { Link, NotFound, Pedigree, Problem }
 import ./ranking { Evidence, Match, Verdict }
-import ./season { Clash, Plan }
+import ./season { Plan }
 
 const ancestors_per_row = 3
 

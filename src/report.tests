@@ -1,3 +1,4 @@
+import ./bookings { find_bookings }
 import ./herds { HerdSize, female, male }
 import ./kinship { Coefficient, Matrix }
 import ./model
@@ -52,7 +53,7 @@ test "rank and pair print what a plain model does" (seed: u64, size: HerdSize, c
 // The plan, or why there's none.
 fn plan_text(records: [Record], per_male: season.PerMale, asked: [(Text, Text)] = []) -> Text {
   herd = Pedigree.check(records)
-  bookings = season.find_bookings(herd, asked)
+  bookings = find_bookings(herd, asked)
   dams = season.females(herd, [], bookings)
   plan = season.plan(herd, Matrix.of(herd), dams, bookings, per_male) catch clash {
     return unkept(herd, clash)

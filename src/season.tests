@@ -1,3 +1,4 @@
+import ./bookings { Clash }
 import ./herds { female, male }
 import ./old_module { Record }
 
