@@ -28,13 +28,16 @@ spec fn Choices.keeps_booking(self, female: Int, pick: Int) -> Bool {
   if @booked.get(female) is some(some(settled)) { pick == settled } else { true }
 }
 
-// The limits on a plan are the males' and the bookings.
-pub spec fn Choices.is_within_limits(self, picks: [Size]) -> Bool {
+spec fn Choices.is_within_limits(self, picks: [Size]) -> Bool {
+  every male, limit in @limits { @females_of(picks, male) <= limit }
+}
+
+// The plans that the aims choose among.
+spec fn Choices.is_possible(self, picks: [Size]) -> Bool {
   picks.size == @allowed.size
-    and every female, pick in picks {
-      pick <= @allowed[female].size and @keeps_booking(female, pick)
-    }
-    and every male, limit in @limits { @females_of(picks, male) <= limit }
+    and every female, pick in picks { pick <= @allowed[female].size }
+    and every female, pick in picks { @keeps_booking(female, pick) }
+    and @is_within_limits(picks)
 }
 
 spec fn Choices.with_sire(self, picks: [Size]) -> Int {
@@ -60,8 +63,8 @@ spec fn Choices.is_better(self, a: [Size], b: [Size]) -> Bool {
 }
 
 pub spec fn Choices.is_best(self, picks: [Size]) -> Bool {
-  @is_within_limits(picks) and every other: List<Size> {
-    if @is_within_limits(other) { not @is_better(other, picks) }
+  @is_possible(picks) and every other: List<Size> {
+    if @is_possible(other) { not @is_better(other, picks) }
   }
 }
 
@@ -151,7 +154,7 @@ pub fn Choices.is_shown_best(self, picks: [Size], prices: [List<i128>]) -> Bool 
   }
 
   prove every other: List<Size> {
-    if @is_within_limits(other) { not @is_better(other, picks) }
+    if @is_possible(other) { not @is_better(other, picks) }
   } by {
     none_is_better(self, picks, prices, other)
   }

@@ -73,7 +73,7 @@ spec fn Choices.is_priced_fairly(self, picks: [Size], prices: [List<i128>], male
 }
 
 spec fn Choices.are_prices_for(self, picks: [Size], prices: [List<i128>]) -> Bool {
-  @is_within_limits(picks)
+  @is_possible(picks)
     and prices.size == 3 + @allowed.size
     and every male in 0..@limits.size { @is_priced_fairly(picks, prices, male) }
     and every female, own in picks {
@@ -183,7 +183,7 @@ spec fn Choices.are_tied(
 }
 
 proof fn next_aim(choices: Choices, picks: [Size], prices: [List<i128>], other: [Size], aim: Int) {
-  require choices.are_prices_for(picks, prices), choices.is_within_limits(other)
+  require choices.are_prices_for(picks, prices), choices.is_possible(other)
   require 0 <= aim < prices.size
   require every earlier in 0..aim { choices.are_tied(picks, prices, other, earlier) }
   claim choices.total(picks, aim) <= choices.total(other, aim)
@@ -231,7 +231,7 @@ proof fn first_difference(
   other: [Size],
   aim: Int,
 ) {
-  require choices.are_prices_for(picks, prices), choices.is_within_limits(other)
+  require choices.are_prices_for(picks, prices), choices.is_possible(other)
   require 0 <= aim < prices.size
   require every earlier in 0..aim {
     choices.total(picks, earlier) == choices.total(other, earlier)
@@ -267,7 +267,7 @@ proof fn own_aim(choices: Choices, picks: [Size], aim: Int, count: Int) {
 }
 
 proof fn none_is_better(choices: Choices, picks: [Size], prices: [List<i128>], other: [Size]) {
-  require choices.are_prices_for(picks, prices), choices.is_within_limits(other)
+  require choices.are_prices_for(picks, prices), choices.is_possible(other)
   claim not choices.is_better(other, picks)
 
   totals_are_the_aims(choices, picks)
