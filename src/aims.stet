@@ -1,12 +1,16 @@
 // What makes one way of sharing out the males better than another.
+//
+// Here and wherever a plan is made or shown, three kinds of number name things:
+// - A `sire` or a `dam` is an animal's position in the pedigree.
+// - A `female` is her place among the plan's females, so her position is `dams[female]`.
+// - A `pick` is a place among her allowed matches, or else it's `going_without`.
 part proofs/aims
 
 import ./ranking { Match }
 
 // `allowed` has each female's matches, in the order of her ranking, and `limits` has the most
 // females that each animal of the pedigree may have. A plan is a list of picks, one for each
-// female. A pick is a place among her matches, or the place after the last if she goes without.
-// `booked` has each female's pick, if that's settled already.
+// female. `booked` has each female's pick, if that's settled already.
 pub data Choices { allowed: List<List<Match>>, limits: List<Size>, booked: List<Size?> }
   where booked.size == allowed.size and every matches in allowed {
     every judged in matches { judged.sire < limits.size }
@@ -20,8 +24,8 @@ pub spec fn Choices.given(self, picks: [Size], female: Int) -> Match? {
 
 spec fn Choices.females(self) -> [Int] { range_list(0, @allowed.size) }
 
-pub spec fn Choices.females_of(self, picks: [Size], male: Int) -> Int {
-  @females().count(female => @given(picks, female) is some(judged) and judged.sire == male)
+pub spec fn Choices.females_of(self, picks: [Size], sire: Int) -> Int {
+  @females().count(female => @given(picks, female) is some(judged) and judged.sire == sire)
 }
 
 spec fn Choices.keeps_booking(self, female: Int, pick: Int) -> Bool {
@@ -29,7 +33,7 @@ spec fn Choices.keeps_booking(self, female: Int, pick: Int) -> Bool {
 }
 
 spec fn Choices.is_within_limits(self, picks: [Size]) -> Bool {
-  every male, limit in @limits { @females_of(picks, male) <= limit }
+  every sire, limit in @limits { @females_of(picks, sire) <= limit }
 }
 
 // The plans that the aims choose among.
@@ -68,6 +72,10 @@ pub spec fn Choices.is_best(self, picks: [Size]) -> Bool {
   }
 }
 
+// The pick that leaves her without a sire. It follows her last match, as she'd rather have any
+// male.
+pub fn Choices.going_without(self, female: Int) -> Size { @allowed[female].size }
+
 pub fn Choices.picked(self, female: Int, pick: Int) -> Match? { @allowed[female].get(pick) }
 
 // Three aims are about the whole plan, and then each female's place in her ranking is one more.
@@ -98,15 +106,15 @@ pub fn Choices.priced(self, aim: Size, prices: [i128], female: Int, pick: Int) -
 }
 
 // How many females a male has.
-pub fn Choices.share(self, picks: [Size], male: Int) -> Int {
-  claim if picks.size == @allowed.size { result == @females_of(picks, male) }
+pub fn Choices.share(self, picks: [Size], sire: Int) -> Int {
+  claim if picks.size == @allowed.size { result == @females_of(picks, sire) }
 
   var count = 0
   for female, pick in picks {
     invariant count == range_list(0, female)
-      .count(each => @given(picks, each) is some(judged) and judged.sire == male)
+      .count(each => @given(picks, each) is some(judged) and judged.sire == sire)
 
-    if @picked(female, pick) is some(judged) and judged.sire == male { count += 1 }
+    if @picked(female, pick) is some(judged) and judged.sire == sire { count += 1 }
   }
 
   count
@@ -119,15 +127,15 @@ pub fn Choices.is_shown_best(self, picks: [Size], prices: [List<i128>]) -> Bool 
   claim if result { @is_best(picks) }
 
   if picks.size != @allowed.size or prices.size != @aim_count() { return false }
-  for male, limit in @limits {
-    invariant every earlier in 0..male {
+  for sire, limit in @limits {
+    invariant every earlier in 0..sire {
       @females_of(picks, earlier) <= @limits[earlier] and @is_priced_fairly(picks, prices, earlier)
     }
 
-    share = @share(picks, male)
+    share = @share(picks, sire)
     if share > limit { return false }
-    if prices.find_where(row => row[male] != 0) is some(aim) {
-      if prices[aim][male] < 0 or share < limit { return false }
+    if prices.find_where(row => row[sire] != 0) is some(aim) {
+      if prices[aim][sire] < 0 or share < limit { return false }
     }
   }
 
@@ -140,13 +148,13 @@ pub fn Choices.is_shown_best(self, picks: [Size], prices: [List<i128>]) -> Bool 
         }
     }
 
-    if own > @allowed[female].size { return false }
+    if own > @going_without(female) { return false }
     if @booked[female] is some(settled) {
       if own != settled { return false }
       continue
     }
 
-    for pick in 0..@allowed[female].size + 1 {
+    for pick in 0..@going_without(female) + 1 {
       invariant every earlier in 0..pick { @is_no_cheaper(prices, female, earlier, own) }
 
       if @is_cheaper(prices, female, pick, own) { return false }

@@ -13,8 +13,8 @@ import ./aims { Choices }
 type Search {
   picks: List<Size>,
   open_picks: List<List<Size>>,
-  males: List<Size>,       // those whom any female may pick
-  open_males: List<Size>,  // those who may have a vacancy
+  sires: List<Size>,       // those whom any female may pick
+  open_sires: List<Size>,  // those who may have a vacancy
   vacancies: List<Int>,
   surplus: List<Int>,  // a male's females and vacancies, less his limit
 }
@@ -24,7 +24,7 @@ data Move { from: Size, change: (Size, Size)? }
 
 fn nobody(choices: Choices) -> Size { choices.limits.size }
 
-fn male_for(choices: Choices, female: Size, pick: Size) -> Size {
+fn sire_for(choices: Choices, female: Size, pick: Size) -> Size {
   choices.picked(female, pick)?.sire else nobody(choices)
 }
 
@@ -51,16 +51,16 @@ fn propose(choices: Choices) -> (List<Size>, List<List<i128>>) {
 // Every female starts by going without. A booked one has only one pick open, so the first aim moves
 // her there, and nothing moves her again. No male may have more bookings than his limit.
 fn Search.new(choices: Choices) -> Search {
-  var males = Set.of([nobody(choices)])
-  for matches in choices.allowed { males.extend(matches.map(judged => judged.sire)) }
+  var sires = Set.of([nobody(choices)])
+  for matches in choices.allowed { sires.extend(matches.map(judged => judged.sire)) }
   Search {
-    picks: choices.allowed.map(matches => matches.size),
+    picks: List.filled_by(choices.allowed.size, female => choices.going_without(female)),
     open_picks: List.filled_by(choices.allowed.size, female => {
       if choices.booked[female] is some(settled) { return [settled] }
-      List.filled_by(choices.allowed[female].size + 1, pick => Size(pick))
+      List.filled_by(choices.going_without(female) + 1, pick => Size(pick))
     }),
-    males: males.keys(),
-    open_males: males.keys(),
+    sires: sires.keys(),
+    open_sires: sires.keys(),
     vacancies: choices.limits.map(limit => Int(limit)) + [1],
     surplus: List.filled(nobody(choices) + 1, 0),
   }
@@ -73,16 +73,16 @@ fn Search.optimize(edit self, choices: Choices, aim: Size) -> List<i128> {
     own = @picks[female]
     pick = @open_picks[female].min_by(each => (choices.cost(aim, female, each), each != own))
       else panic("her own pick is open")
-    from = male_for(choices, female, own)
-    @make(Move { from, change: (female, pick) }, male_for(choices, female, pick))
+    from = sire_for(choices, female, own)
+    @make(Move { from, change: (female, pick) }, sire_for(choices, female, pick))
   }
 
-  while @surplus.find_where(surplus => surplus > 0) is some(male) {
-    @relieve(choices, aim, edit prices, male)
+  while @surplus.find_where(surplus => surplus > 0) is some(sire) {
+    @relieve(choices, aim, edit prices, sire)
 
     // Only differences matter, and going without has to stay free.
     base = prices[nobody(choices)]
-    for each in @males { prices[each] -= base }
+    for each in @sires { prices[each] -= base }
   }
 
   prices
@@ -109,17 +109,17 @@ fn Search.each_move(
   visit: fn(Move, Size, i128),
 ) {
   if @vacancies[from] > 0 {
-    for to in @open_males {
+    for to in @open_sires {
       visit(Move { from, change: none }, to, prices[to] - prices[from])
     }
   }
 
   for female, own in @picks {
-    if male_for(choices, female, own) != from { continue }
+    if sire_for(choices, female, own) != from { continue }
     paid = choices.priced(aim, prices, female, own)
     for pick in @open_picks[female] {
       extra = choices.priced(aim, prices, female, pick) - paid
-      visit(Move { from, change: (female, pick) }, male_for(choices, female, pick), extra)
+      visit(Move { from, change: (female, pick) }, sire_for(choices, female, pick), extra)
     }
   }
 }
@@ -129,27 +129,27 @@ fn Search.each_move(
 fn Search.relieve(edit self, choices: Choices, aim: Size, edit prices: List<i128>, start: Size) {
   var distances = List.filled(prices.size, i128.max_value())
   var arrivals = List<Move?>.filled(prices.size, none)
-  var waiting = List<Size>(), passed = List<Size>(), male = start
+  var waiting = List<Size>(), passed = List<Size>(), sire = start
   distances[start] = 0
-  while @surplus[male] >= 0 {
-    @each_move(choices, aim, prices, male, (move, to, extra) => {
-      if distances[male] + extra < distances[to] {
+  while @surplus[sire] >= 0 {
+    @each_move(choices, aim, prices, sire, (move, to, extra) => {
+      if distances[sire] + extra < distances[to] {
         if arrivals[to] is none { waiting.push(to) }
-        distances[to] = distances[male] + extra
+        distances[to] = distances[sire] + extra
         arrivals[to] = move
       }
     })
 
-    passed.push(male)
+    passed.push(sire)
     nearest = waiting.find_min_by(each => (distances[each], @surplus[each]))
       else panic("a chain leads back to the last aim's plan")
-    male = waiting.swap_remove(nearest)
+    sire = waiting.swap_remove(nearest)
   }
 
-  for each in passed { prices[each] += distances[male] - distances[each] }
-  while arrivals[male] is some(move) {
-    @make(move, male)
-    male = move.from
+  for each in passed { prices[each] += distances[sire] - distances[each] }
+  while arrivals[sire] is some(move) {
+    @make(move, sire)
+    sire = move.from
   }
 }
 
@@ -159,5 +159,5 @@ fn Search.keep_ties(edit self, choices: Choices, aim: Size, prices: [i128]) {
     @open_picks[female].retain(pick => choices.priced(aim, prices, female, pick) == paid)
   }
 
-  @open_males.retain(male => prices[male] == 0)
+  @open_sires.retain(sire => prices[sire] == 0)
 }

@@ -47,8 +47,8 @@ pub fn females(herd: Pedigree, asked: [Text], bookings: [Booking]) -> List<Size>
   })
 }
 
-fn limit_for(male: Animal, per_male: PerMale) -> Size {
-  if male.record.max_females is some(own) { Size(own) } else { per_male }
+fn limit_for(animal: Animal, per_male: PerMale) -> Size {
+  if animal.record.max_females is some(own) { Size(own) } else { per_male }
 }
 
 pub fn plan(
@@ -70,8 +70,8 @@ pub fn plan(
   }
 
   claim if succeeds {
-    result.choices.limits.size == herd.animals.size and every male, animal in herd.animals {
-      result.choices.limits[male] == (animal.record.max_females else per_male)
+    result.choices.limits.size == herd.animals.size and every sire, animal in herd.animals {
+      result.choices.limits[sire] == (animal.record.max_females else per_male)
     }
   }
 
@@ -88,8 +88,8 @@ pub fn plan(
 
   // The harm: a male is overworked, or a female is sent to one who's gone, unknown or close kin.
   claim if succeeds {
-    every male, animal in herd.animals {
-      result.choices.females_of(result.picks, male) <= (animal.record.max_females else per_male)
+    every sire, animal in herd.animals {
+      result.choices.females_of(result.picks, sire) <= (animal.record.max_females else per_male)
     }
   }
 

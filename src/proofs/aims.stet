@@ -3,8 +3,8 @@
 // more, since those with a price were full. So the picks themselves cost at least as much.
 part of aims
 
-spec fn price_of(prices: [i128], male: Int) -> Int {
-  if 0 <= male < prices.size { prices[male] } else { 0 }
+spec fn price_of(prices: [i128], sire: Int) -> Int {
+  if 0 <= sire < prices.size { prices[sire] } else { 0 }
 }
 
 spec fn Choices.match_at(self, female: Int, pick: Int) -> Match? {
@@ -63,19 +63,19 @@ spec fn Choices.is_no_cheaper(
 }
 
 // A male's first price that isn't 0 is above 0, and then he's full.
-spec fn Choices.is_priced_fairly(self, picks: [Size], prices: [List<i128>], male: Int) -> Bool {
-  0 <= male < @limits.size and every aim in 0..prices.size {
-    price = price_of(row_of(prices, aim), male)
+spec fn Choices.is_priced_fairly(self, picks: [Size], prices: [List<i128>], sire: Int) -> Bool {
+  0 <= sire < @limits.size and every aim in 0..prices.size {
+    price = price_of(row_of(prices, aim), sire)
     price == 0
-      or (price > 0 and @females_of(picks, male) == @limits[male])
-      or any earlier in 0..aim { price_of(row_of(prices, earlier), male) != 0 }
+      or (price > 0 and @females_of(picks, sire) == @limits[sire])
+      or any earlier in 0..aim { price_of(row_of(prices, earlier), sire) != 0 }
   }
 }
 
 spec fn Choices.are_prices_for(self, picks: [Size], prices: [List<i128>]) -> Bool {
   @is_possible(picks)
     and prices.size == 3 + @allowed.size
-    and every male in 0..@limits.size { @is_priced_fairly(picks, prices, male) }
+    and every sire in 0..@limits.size { @is_priced_fairly(picks, prices, sire) }
     and every female, own in picks {
       every pick in 0..=@allowed[female].size {
         if @keeps_booking(female, pick) { @is_no_cheaper(prices, female, pick, own) }
@@ -91,13 +91,13 @@ spec fn Choices.fees(self, picks: [Size], prices: [i128]) -> Int {
   @females().sum(female => @fee(prices, female, pick_of(picks, female)))
 }
 
-spec fn Choices.income(self, picks: [Size], prices: [i128], male: Int) -> Int {
-  price_of(prices, male) * @females_of(picks, male)
+spec fn Choices.income(self, picks: [Size], prices: [i128], sire: Int) -> Int {
+  price_of(prices, sire) * @females_of(picks, sire)
 }
 
-spec fn Choices.paid_to(self, picks: [Size], prices: [i128], female: Int, male: Int) -> Int {
-  if @given(picks, female) is some(judged) and judged.sire == male {
-    price_of(prices, male)
+spec fn Choices.paid_to(self, picks: [Size], prices: [i128], female: Int, sire: Int) -> Int {
+  if @given(picks, female) is some(judged) and judged.sire == sire {
+    price_of(prices, sire)
   } else {
     0
   }
@@ -107,51 +107,51 @@ spec fn Choices.paid_to(self, picks: [Size], prices: [i128], female: Int, male: 
 proof fn fees_are_income(choices: Choices, picks: [Size], prices: [i128]) {
   require picks.size == choices.allowed.size
   claim choices.fees(picks, prices)
-    == range_list(0, choices.limits.size).sum(male => choices.income(picks, prices, male))
+    == range_list(0, choices.limits.size).sum(sire => choices.income(picks, prices, sire))
 
-  males = range_list(0, choices.limits.size)
+  sires = range_list(0, choices.limits.size)
   prove every female in choices.females() {
     choices.fee(prices, female, pick_of(picks, female))
-      == males.sum(male => choices.paid_to(picks, prices, female, male))
+      == sires.sum(sire => choices.paid_to(picks, prices, female, sire))
   } by {
-    pays_one_male(choices, picks, prices, female, choices.limits.size)
+    pays_one_sire(choices, picks, prices, female, choices.limits.size)
   }
 
-  prove every male in males {
-    choices.income(picks, prices, male)
-      == choices.females().sum(female => choices.paid_to(picks, prices, female, male))
+  prove every sire in sires {
+    choices.income(picks, prices, sire)
+      == choices.females().sum(female => choices.paid_to(picks, prices, female, sire))
   } by {
-    is_paid_by_each(choices, picks, prices, male, choices.allowed.size)
+    is_paid_by_each(choices, picks, prices, sire, choices.allowed.size)
   }
 
   sum_by_rows_or_columns(
     choices.females(),
-    males,
-    (female, male) => choices.paid_to(picks, prices, female, male),
+    sires,
+    (female, sire) => choices.paid_to(picks, prices, female, sire),
     female => choices.fee(prices, female, pick_of(picks, female)),
-    male => choices.income(picks, prices, male),
+    sire => choices.income(picks, prices, sire),
   )
 }
 
-proof fn pays_one_male(choices: Choices, picks: [Size], prices: [i128], female: Int, count: Int) {
+proof fn pays_one_sire(choices: Choices, picks: [Size], prices: [i128], female: Int, count: Int) {
   require count >= 0
-  claim range_list(0, count).sum(male => choices.paid_to(picks, prices, female, male))
+  claim range_list(0, count).sum(sire => choices.paid_to(picks, prices, female, sire))
     == if choices.given(picks, female) is some(judged) and judged.sire < count {
       price_of(prices, judged.sire)
     } else {
       0
     }
 
-  if count > 0 { pays_one_male(choices, picks, prices, female, count - 1) }
+  if count > 0 { pays_one_sire(choices, picks, prices, female, count - 1) }
 }
 
-proof fn is_paid_by_each(choices: Choices, picks: [Size], prices: [i128], male: Int, count: Int) {
+proof fn is_paid_by_each(choices: Choices, picks: [Size], prices: [i128], sire: Int, count: Int) {
   require count >= 0
-  claim range_list(0, count).sum(female => choices.paid_to(picks, prices, female, male))
-    == price_of(prices, male) * range_list(0, count)
-      .count(female => choices.given(picks, female) is some(judged) and judged.sire == male)
+  claim range_list(0, count).sum(female => choices.paid_to(picks, prices, female, sire))
+    == price_of(prices, sire) * range_list(0, count)
+      .count(female => choices.given(picks, female) is some(judged) and judged.sire == sire)
 
-  if count > 0 { is_paid_by_each(choices, picks, prices, male, count - 1) }
+  if count > 0 { is_paid_by_each(choices, picks, prices, sire, count - 1) }
 }
 
 // If no term is lower, the sum isn't, and it's only the same if every term is.
@@ -176,9 +176,9 @@ spec fn Choices.are_tied(
   every female in 0..@allowed.size {
     @extra(prices, aim, female, pick_of(other, female), pick_of(picks, female)) == 0
   }
-    and every male in 0..@limits.size {
-      price_of(row_of(prices, aim), male) == 0
-        or @females_of(other, male) == @females_of(picks, male)
+    and every sire in 0..@limits.size {
+      price_of(row_of(prices, aim), sire) == 0
+        or @females_of(other, sire) == @females_of(picks, sire)
     }
 }
 
@@ -196,10 +196,10 @@ proof fn next_aim(choices: Choices, picks: [Size], prices: [List<i128>], other: 
     choices.extra(prices, aim, female, pick_of(other, female), pick_of(picks, female)) >= 0
   }
 
-  prove every male in 0..choices.limits.size {
-    choices.income(other, row, male) <= choices.income(picks, row, male)
+  prove every sire in 0..choices.limits.size {
+    choices.income(other, row, sire) <= choices.income(picks, row, sire)
   } by {
-    prove choices.is_priced_fairly(picks, prices, male)
+    prove choices.is_priced_fairly(picks, prices, sire)
   }
 
   compare_sums(
@@ -209,8 +209,8 @@ proof fn next_aim(choices: Choices, picks: [Size], prices: [List<i128>], other: 
   )
   compare_sums(
     choices.limits.size,
-    male => choices.income(other, row, male),
-    male => choices.income(picks, row, male),
+    sire => choices.income(other, row, sire),
+    sire => choices.income(picks, row, sire),
   )
   fees_are_income(choices, picks, row)
   fees_are_income(choices, other, row)
