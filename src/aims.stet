@@ -78,22 +78,28 @@ pub fn Choices.going_without(self, female: Int) -> Size { @allowed[female].size 
 
 pub fn Choices.picked(self, female: Int, pick: Int) -> Match? { @allowed[female].get(pick) }
 
-// Three aims are about the whole plan, and then each female's place in her ranking is one more.
+// The breeder's first three aims are about the whole plan. Her fourth is one aim for each female.
+type Aim = most_with_sire | fewest_thin | least_inbreeding | own_ranking(female: Int)
+
 const herd_aims = 3
 
 pub fn Choices.aim_count(self) -> Int { herd_aims + @allowed.size }
 
+// The search and the prices number the aims, from the one that matters most.
+table numbered_aim(aim: Size) -> Aim {
+  0    => :most_with_sire
+  1    => :fewest_thin
+  2    => :least_inbreeding
+  else => :own_ranking(aim - herd_aims)
+}
+
 // What one pick costs by one aim. The best plan has the lowest total by the first aim that differs.
 pub fn Choices.cost(self, aim: Size, female: Int, pick: Int) -> Int {
-  if aim >= herd_aims {
-    return if aim - herd_aims == female { pick } else { 0 }
-  }
-
-  judged = @picked(female, pick) else return Int(aim == 0)
-  match aim {
-    0 => 0
-    1 => Int(judged.evidence is :thin)
-    else => judged.inbreeding
+  match numbered_aim(aim) {
+    :most_with_sire => Int(@picked(female, pick) is none)
+    :fewest_thin => Int(@picked(female, pick) is some(judged) and judged.evidence is :thin)
+    :least_inbreeding => @picked(female, pick)?.inbreeding else 0
+    :own_ranking(chooser) => if female == chooser { pick } else { 0 }
   }
 }
 

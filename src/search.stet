@@ -22,6 +22,7 @@ type Search {
 // A female changes her pick, or if there's none, a vacancy leaves the male.
 data Move { from: Size, change: (Size, Size)? }
 
+// The male who stands for going without. His position follows the last animal's.
 fn nobody(choices: Choices) -> Size { choices.limits.size }
 
 fn sire_for(choices: Choices, female: Size, pick: Size) -> Size {
@@ -53,6 +54,10 @@ fn propose(choices: Choices) -> (List<Size>, List<List<i128>>) {
 fn Search.new(choices: Choices) -> Search {
   var sires = Set.of([nobody(choices)])
   for matches in choices.allowed { sires.extend(matches.map(judged => judged.sire)) }
+
+  // Every real male starts empty. `nobody` starts with all the females and has one place more, so
+  // he's never full. That fits his price of 0, since only a full male may have any other.
+  spare_place = 1
   Search {
     picks: List.filled_by(choices.allowed.size, female => choices.going_without(female)),
     open_picks: List.filled_by(choices.allowed.size, female => {
@@ -61,7 +66,7 @@ fn Search.new(choices: Choices) -> Search {
     }),
     sires: sires.keys(),
     open_sires: sires.keys(),
-    vacancies: choices.limits.map(limit => Int(limit)) + [1],
+    vacancies: choices.limits.map(limit => Int(limit)) + [spare_place],
     surplus: List.filled(nobody(choices) + 1, 0),
   }
 }
@@ -71,6 +76,9 @@ fn Search.optimize(edit self, choices: Choices, aim: Size) -> List<i128> {
   var prices = List.filled(@surplus.size, i128(0))
   for female in 0..@picks.size {
     own = @picks[female]
+
+    // On a tie she stays put, which saves time. One female's ranking costs the others nothing, and
+    // they'd otherwise all crowd back to their first open picks, only to be moved again.
     pick = @open_picks[female].min_by(each => (choices.cost(aim, female, each), each != own))
       else panic("her own pick is open")
     from = sire_for(choices, female, own)
@@ -141,6 +149,9 @@ fn Search.relieve(edit self, choices: Choices, aim: Size, edit prices: List<i128
     })
 
     passed.push(sire)
+
+    // Of males who are equally near, one who's short comes first, as he ends the chain at once. The
+    // final plan is the same either way.
     nearest = waiting.find_min_by(each => (distances[each], @surplus[each]))
       else panic("a chain leads back to the last aim's plan")
     sire = waiting.swap_remove(nearest)

@@ -11,6 +11,7 @@ spec fn Choices.match_at(self, female: Int, pick: Int) -> Match? {
   if 0 <= female < @allowed.size { @allowed[female].get(pick) } else { none }
 }
 
+// This checks `cost`, so it numbers the aims for itself.
 spec fn Choices.exact_cost(self, aim: Int, female: Int, pick: Int) -> Int {
   found = @match_at(female, pick)
   match aim {
