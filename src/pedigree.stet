@@ -27,6 +27,8 @@ fn named_parent(cell: Text?) -> Text? {
 // A parent is given by its position in the pedigree, and is none if it's unknown.
 pub data Animal { record: Record, sire: Size?, dam: Size?, generation: Size }
 
+pub fn Animal.has_unknown_parent(self) -> Bool { @sire is none or @dam is none }
+
 // Parents come before their children, so no animal in a Pedigree is its own ancestor.
 pub type Pedigree { pub readonly animals: List<Animal> }
   where every at in 0..animals.size {

@@ -15,7 +15,7 @@ const first_cousins = kinship.one / 16
 const half_siblings = kinship.one / 8
 
 pub fn evidence_for(herd: Pedigree, sire: Size, dam: Size) -> Evidence {
-  if herd.animals[sire].sire is none or herd.animals[sire].dam is none { return :unknown_parent }
+  if herd.animals[sire].has_unknown_parent() { return :unknown_parent }
   if places_filled(herd, sire) == full_record and places_filled(herd, dam) == full_record {
     :full
   } else {

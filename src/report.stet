@@ -57,7 +57,7 @@ pub fn not_found(failure: NotFound) -> Text {
 pub fn summary(herd: Pedigree) -> Text {
   animals = herd.size().with_noun("animal", "animals")
   generations = herd.generation_count().with_noun("generation", "generations")
-  gaps = herd.animals.count(animal => animal.sire is none or animal.dam is none)
+  gaps = herd.animals.count(animal => animal.has_unknown_parent())
   "The pedigree is sound: {animals} in {generations}, {gaps} with an unknown parent.\n"
 }
 
@@ -243,21 +243,19 @@ fn left_without(herd: Pedigree, plan: Plan) -> Text {
   section("Left without a sire.", [("Female", :left), ("Why", :left)], rows)
 }
 
-fn shares(herd: Pedigree, plan: Plan) -> Text {
-  var rows = List<List<Text>>(), unused = List<Text>()
-  for male in herd.by_id(at => ranking.is_candidate(herd.animals[at])) {
-    if herd.animals[male].sire is none or herd.animals[male].dam is none {
-      unused.push(label_at(herd, male))
-    } else {
-      share = plan.choices.share(plan.picks, male)
-      rows.push([label_at(herd, male), "{share}", "{plan.choices.limits[male]}"])
-    }
+fn shares(herd: Pedigree, plan: Plan, sires: [Size]) -> Text {
+  var rows = List<List<Text>>()
+  for sire in sires {
+    share = plan.choices.share(plan.picks, sire)
+    rows.push([label_at(herd, sire), "{share}", "{plan.choices.limits[sire]}"])
   }
 
-  text =
-    section("Each male's share.", [("Sire", :left), ("Females", :right), ("Limit", :right)], rows)
-  if unused.is_empty() { return text }
-  "{text}\nNot used, for an unknown parent: {unused.join(", ")}\n"
+  section("Each male's share.", [("Sire", :left), ("Females", :right), ("Limit", :right)], rows)
+}
+
+fn not_used(herd: Pedigree, sires: [Size]) -> Text {
+  if sires.is_empty() { return "" }
+  "\nNot used, for an unknown parent: {sires.map(sire => label_at(herd, sire)).join(", ")}\n"
 }
 
 pub fn planned(herd: Pedigree, plan: Plan) -> Text {
@@ -266,11 +264,13 @@ pub fn planned(herd: Pedigree, plan: Plan) -> Text {
     if plan.match_for(female) is not none { with_sire += 1 }
   }
 
+  males = season.males(herd)
   "Season plan. Females with a sire: {with_sire} of {plan.dams.size}.\n"
     + planned_matches(herd, plan, :full)
     + planned_matches(herd, plan, :thin)
     + left_without(herd, plan)
-    + shares(herd, plan)
+    + shares(herd, plan, males.usable)
+    + not_used(herd, males.unusable)
 }
 
 fn why_not_allowed(herd: Pedigree, judged: Match) -> Text {

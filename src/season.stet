@@ -47,6 +47,22 @@ pub fn females(herd: Pedigree, asked: [Text], bookings: [Booking]) -> List<Size>
   })
 }
 
+// The available males, in order of id. A plan can't use one who has an unknown parent.
+pub data Males { usable: List<Size> = [], unusable: List<Size> = [] }
+
+pub fn males(herd: Pedigree) -> Males {
+  var found = Males {}
+  for sire in herd.by_id(at => ranking.is_candidate(herd.animals[at])) {
+    if herd.animals[sire].has_unknown_parent() {
+      found.unusable.push(sire)
+    } else {
+      found.usable.push(sire)
+    }
+  }
+
+  found
+}
+
 fn limit_for(animal: Animal, per_male: PerMale) -> Size {
   if animal.record.max_females is some(own) { Size(own) } else { per_male }
 }
