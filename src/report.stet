@@ -69,10 +69,27 @@ table verdict_text(verdict: Verdict) -> Str {
   :very_close  => "VERY CLOSE"
 }
 
-table heading(evidence: Evidence) -> Str {
-  :full           => "Well recorded: three full generations are known on both sides."
-  :thin           => "Thin ancestry, his or hers: the true figure may be higher."
-  :unknown_parent => "Unknown parent: not ranked, as any of these may be her close relative."
+// Where a warning goes.
+type Form =
+  | heading   // above a table of `rank` or `plan`
+  | sentence  // below the figure in `pair`
+  | aside     // at the end of a row of `compare`
+
+table warning(evidence: Evidence, form: Form) -> Str {
+  :full           | :heading  => "Well recorded: three full generations are known on both sides."
+  :full           | _         => ""
+  :thin           | :heading  => "Thin ancestry, his or hers: the true figure may be higher."
+  :thin           | :sentence => "That's thin, so the true figure may be higher.\n"
+  :thin           | :aside    => " (thin ancestry: may be higher)"
+  :unknown_parent | :heading  => "Unknown parent: not ranked, as any of these may be her close relative."
+  :unknown_parent | :sentence => "He has an unknown parent, and may be her close relative.\n"
+  :unknown_parent | :aside    => " (unknown parent: may be her close relative)"
+}
+
+claim every form: Form { warning(:thin, form).contains("may be higher") }
+
+claim every form: Form {
+  warning(:unknown_parent, form).contains("may be her close relative")
 }
 
 // Only a match that's judged unrelated shows as 0.00%. Rounding down keeps "at least" true.
@@ -133,21 +150,12 @@ pub fn ranked(herd: Pedigree, dam: Size, matches: [Match]) -> Text {
   for evidence in Evidence.all {
     group = matches.filter(judged => judged.evidence == evidence)
     if not group.is_empty() {
-      text.add("\n{heading(evidence)}\n{match_table(herd, dam, group)}")
+      text.add("\n{warning(evidence, :heading)}\n{match_table(herd, dam, group)}")
     }
   }
 
   text
 }
-
-table caution(evidence: Evidence) -> Str {
-  :full           => ""
-  :thin           => "That's thin, so the true figure may be higher.\n"
-  :unknown_parent => "He has an unknown parent, and may be her close relative.\n"
-}
-
-claim caution(:thin).contains("may be higher")
-claim caution(:unknown_parent).contains("may be her close relative")
 
 fn relation(generations_back: Int, sex: Sex) -> Text {
   parent = if sex is :male { "sire" } else { "dam" }
@@ -177,16 +185,16 @@ fn shared_table(herd: Pedigree, sire: Size, dam: Size) -> Text {
 }
 
 pub fn pair(herd: Pedigree, dam: Size, judged: Match) -> Text {
-  claim result.contains(caution(judged.evidence))
+  claim result.contains(warning(judged.evidence, :sentence))
 
   sire = judged.sire
   var text = "A cria of {label_at(herd, dam)} by {label_at(herd, sire)}\n"
   if not herd.animals[sire].record.is_available { text.add("He's listed as not available.\n") }
   text.add("Inbreeding: {figure(judged)}\nVerdict: {verdict_text(judged.verdict)}\n")
   text.add("Ancestry: hers {known_ancestors(herd, dam)}, his {known_ancestors(herd, sire)}\n")
-  spec caution_at = text.size
-  text.add("{caution(judged.evidence)}\n{shared_table(herd, sire, dam)}")
-  prove appears_at(text.bytes, caution(judged.evidence).bytes, caution_at)
+  spec warning_at = text.size
+  text.add("{warning(judged.evidence, :sentence)}\n{shared_table(herd, sire, dam)}")
+  prove appears_at(text.bytes, warning(judged.evidence, :sentence).bytes, warning_at)
   text
 }
 
@@ -215,7 +223,7 @@ fn planned_matches(herd: Pedigree, plan: Plan, evidence: Evidence) -> Text {
   }
 
   section(
-    heading(evidence),
+    warning(evidence, :heading),
     [
       ("Female", :left),
       ("Sire", :left),
@@ -302,12 +310,6 @@ table outcome_text(outcome: Outcome) -> Str {
   :unfinished => "not compared"
 }
 
-table doubt(evidence: Evidence) -> Str {
-  :full           => ""
-  :thin           => " (thin ancestry: may be higher)"
-  :unknown_parent => " (unknown parent: may be her close relative)"
-}
-
 fn conclusion(rows: [Row]) -> Text {
   differing = rows.count(row => row.outcome() is :disagreed)
   skipped = rows.count(row => row.outcome() is :unfinished)
@@ -330,7 +332,11 @@ pub fn compared(herd: Pedigree, dam: Size?, rows: [Row]) -> Text {
       row.new_figure.to_fixed(13),
       if row.old_figure is some(old_figure) { old_figure.to_fixed(13) } else { "-" },
       outcome_text(row.outcome())
-        + if dam is some(at) { doubt(ranking.evidence_for(herd, row.subject, at)) } else { "" },
+        + if dam is some(at) {
+          warning(ranking.evidence_for(herd, row.subject, at), :aside)
+        } else {
+          ""
+        },
     ])
   }
 
