@@ -1,6 +1,5 @@
 // The words that a breeder reads.
 import printf
-import unicode
 import ./ancestry { full_record, places_filled }
 import ./bookings { Clash }
 import ./comparison { Outcome, Row }
@@ -9,6 +8,7 @@ import ./old_module { Record, Sex }
 import ./pedigree { Link, NotFound, Pedigree, Problem }
 import ./ranking { Evidence, Match, Verdict }
 import ./season { Plan }
+import ./tables { Column }
 
 const ancestors_per_row = 3
 
@@ -121,13 +121,19 @@ fn nearest_shared(herd: Pedigree, sire: Size, dam: Size) -> Text {
   if others == 0 { names.join(", ") } else { "{names.join(", ")} and {others} more" }
 }
 
-fn match_table(herd: Pedigree, dam: Size, matches: [Match]) -> Text {
-  var rows: List<List<Text>> = [
-    ["#", "Sire", "Inbreeding", "Verdict", "Ancestry", "Shared ancestors"],
+fn ranked_group(herd: Pedigree, dam: Size, matches: [Match], evidence: Evidence) -> Text {
+  columns: List<Column> = [
+    ("#", :right),
+    ("Sire", :left),
+    ("Inbreeding", :right),
+    ("Verdict", :left),
+    ("Ancestry", :right),
+    ("Shared ancestors", :left),
   ]
-  for at, judged in matches {
+  var rows = List<List<Text>>()
+  for at, judged in matches.filter(each => each.evidence == evidence) {
     rows.push([
-      if judged.evidence is :unknown_parent { "-" } else { "{at + 1}" },
+      if evidence is :unknown_parent { "-" } else { "{at + 1}" },
       label_at(herd, judged.sire),
       figure(judged),
       verdict_text(judged.verdict),
@@ -136,7 +142,7 @@ fn match_table(herd: Pedigree, dam: Size, matches: [Match]) -> Text {
     ])
   }
 
-  unicode.format_table(rows, [:right, :left, :right, :left, :right, :left])
+  tables.section(warning(evidence, :heading), columns, rows)
 }
 
 pub fn ranked(herd: Pedigree, dam: Size, matches: [Match]) -> Text {
@@ -147,13 +153,7 @@ pub fn ranked(herd: Pedigree, dam: Size, matches: [Match]) -> Text {
     text.add("That's too thin to call any male unrelated to her.\n")
   }
 
-  for evidence in Evidence.all {
-    group = matches.filter(judged => judged.evidence == evidence)
-    if not group.is_empty() {
-      text.add("\n{warning(evidence, :heading)}\n{match_table(herd, dam, group)}")
-    }
-  }
-
+  for evidence in Evidence.all { text.add(ranked_group(herd, dam, matches, evidence)) }
   text
 }
 
@@ -171,7 +171,7 @@ fn relation(generations_back: Int, sex: Sex) -> Text {
 fn shared_table(herd: Pedigree, sire: Size, dam: Size) -> Text {
   shared = ancestry.nearest_first(ancestry.shared(herd, sire, dam))
   if shared.is_empty() { return "No shared ancestor is on record.\n" }
-  var rows: List<List<Text>> = [["Shared ancestor", "To her", "To him"]]
+  var rows = List<List<Text>>()
   for found in shared {
     record = herd.animals[found.ancestor].record
     rows.push([
@@ -181,7 +181,7 @@ fn shared_table(herd: Pedigree, sire: Size, dam: Size) -> Text {
     ])
   }
 
-  unicode.format_table(rows, [])
+  tables.format([("Shared ancestor", :left), ("To her", :left), ("To him", :left)], rows)
 }
 
 pub fn pair(herd: Pedigree, dam: Size, judged: Match) -> Text {
@@ -198,42 +198,32 @@ pub fn pair(herd: Pedigree, dam: Size, judged: Match) -> Text {
   text
 }
 
-// A titled table, or nothing if it has no rows.
-fn section(title: Str, columns: [(Str, unicode.Align)], rows: [List<Text>]) -> Text {
-  if rows.is_empty() { return "" }
-  cells = [columns.map(column => Text(column.0))] + rows
-  "\n{title}\n{unicode.format_table(cells, columns.map(column => column.1))}"
-}
-
 fn planned_matches(herd: Pedigree, plan: Plan, evidence: Evidence) -> Text {
+  columns: List<Column> = [
+    ("Female", :left),
+    ("Sire", :left),
+    ("Inbreeding", :right),
+    ("Verdict", :left),
+    ("Her ancestry", :right),
+    ("His ancestry", :right),
+    ("", :left),  // whether she's booked
+  ]
   var rows = List<List<Text>>()
   for female, dam in plan.dams {
     if plan.match_for(female) is some(judged) and judged.evidence == evidence {
-      var row: List<Text> = [
+      rows.push([
         label_at(herd, dam),
         label_at(herd, judged.sire),
         figure(judged),
         verdict_text(judged.verdict),
         known_ancestors(herd, dam),
         known_ancestors(herd, judged.sire),
-      ]
-      if plan.is_booked(female) { row.push("booked") }
-      rows.push(row)
+        if plan.is_booked(female) { "booked" } else { "" },
+      ])
     }
   }
 
-  section(
-    warning(evidence, :heading),
-    [
-      ("Female", :left),
-      ("Sire", :left),
-      ("Inbreeding", :right),
-      ("Verdict", :left),
-      ("Her ancestry", :right),
-      ("His ancestry", :right),
-    ],
-    rows,
-  )
+  tables.section(warning(evidence, :heading), columns, rows)
 }
 
 fn left_without(herd: Pedigree, plan: Plan) -> Text {
@@ -248,7 +238,7 @@ fn left_without(herd: Pedigree, plan: Plan) -> Text {
     }
   }
 
-  section("Left without a sire.", [("Female", :left), ("Why", :left)], rows)
+  tables.section("Left without a sire.", [("Female", :left), ("Why", :left)], rows)
 }
 
 fn shares(herd: Pedigree, plan: Plan, sires: [Size]) -> Text {
@@ -258,7 +248,11 @@ fn shares(herd: Pedigree, plan: Plan, sires: [Size]) -> Text {
     rows.push([label_at(herd, sire), "{share}", "{plan.choices.limits[sire]}"])
   }
 
-  section("Each male's share.", [("Sire", :left), ("Females", :right), ("Limit", :right)], rows)
+  tables.section(
+    "Each male's share.",
+    [("Sire", :left), ("Females", :right), ("Limit", :right)],
+    rows,
+  )
 }
 
 fn not_used(herd: Pedigree, sires: [Size]) -> Text {
@@ -325,21 +319,27 @@ fn conclusion(rows: [Row]) -> Text {
 pub fn compared(herd: Pedigree, dam: Size?, rows: [Row]) -> Text {
   if rows.is_empty() { return "There's no mating to compare.\n" }
   title: Text = if dam is some(at) { "{label_at(herd, at)} with" } else { "Animal" }
-  var cells: List<List<Text>> = [[title, "New coefficient", "Old coefficient"]]
+  columns: List<Column> = [
+    (title, :left),
+    ("New coefficient", :left),
+    ("Old coefficient", :left),
+    ("", :left),  // whether they agree, and any warning
+  ]
+  var cells = List<List<Text>>()
   for row in rows {
+    var remark = Text(outcome_text(row.outcome()))
+    if dam is some(at) {
+      remark.add(warning(ranking.evidence_for(herd, row.subject, at), :aside))
+    }
+
     cells.push([
       label_at(herd, row.subject),
       row.new_figure.to_fixed(13),
       if row.old_figure is some(old_figure) { old_figure.to_fixed(13) } else { "-" },
-      outcome_text(row.outcome())
-        + if dam is some(at) {
-          warning(ranking.evidence_for(herd, row.subject, at), :aside)
-        } else {
-          ""
-        },
+      remark,
     ])
   }
 
   note = "These count only recorded ancestors, so a 0 doesn't mean that a match is safe."
-  "{note}\n\n{unicode.format_table(cells, [])}\n{conclusion(rows)}\n"
+  "{note}\n\n{tables.format(columns, cells)}\n{conclusion(rows)}\n"
 }
