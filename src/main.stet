@@ -8,6 +8,7 @@ import ./kinship { Matrix }
 import ./old_module
 import ./pedigree { Pedigree }
 import ./ranking
+import ./refusals
 import ./report
 import ./season
 
@@ -146,14 +147,14 @@ fn main() -> u8 {
 
   options = cli.read<Options>("alpaca", reject_repeats: true) catch e { return cli.report(e) }
   records = old_module.load(grants.readable(options.records.path())) catch e {
-    return stop(1, "can't load the records: {report.safe(e.message)}")
+    return stop(1, refusals.not_loaded(e))
   }
 
-  herd = Pedigree.check(records) catch e { return stop(1, report.problems(e.problems)) }
+  herd = Pedigree.check(records) catch e { return stop(1, refusals.problems(e.problems)) }
   run(options.command, herd) catch e {
     match e {
-      pedigree.NotFound(failure) => stop(2, report.not_found(failure))
-      Clash(clash) => stop(2, report.unkept(herd, clash))
+      pedigree.NotFound(failure) => stop(2, refusals.not_found(failure))
+      Clash(clash) => stop(2, refusals.unkept(herd, clash))
       io.Error { reason: :closed, .. } => 141  // as after `| head`, which needs no message
       io.Error(reason) => stop(2, "the output is incomplete: {reason}")
     }

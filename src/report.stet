@@ -1,11 +1,10 @@
 // The words that a breeder reads.
 import printf
 import ./ancestry { full_record, places_filled }
-import ./bookings { Clash }
 import ./comparison { Outcome, Row }
 import ./kinship
 import ./old_module { Record, Sex }
-import ./pedigree { Link, NotFound, Pedigree, Problem }
+import ./pedigree { Pedigree }
 import ./ranking { Evidence, Match, Verdict }
 import ./season { Plan }
 import ./tables { Column }
@@ -15,44 +14,11 @@ const ancestors_per_row = 3
 // Records may come from other farms, so their text mustn't be able to steer the terminal.
 pub fn safe(text: Str) -> Text { printf.replace_control_chars(text) }
 
-fn label(record: Record) -> Text {
+pub fn label(record: Record) -> Text {
   safe(if record.name.is_empty() { record.id } else { "{record.name} ({record.id})" })
 }
 
-fn label_at(herd: Pedigree, at: Size) -> Text { label(herd.animals[at].record) }
-
-fn link_line(link: Link) -> Text {
-  "{safe(link.child.source)}: the {link.role.name} of {label(link.child)} is {safe(link.parent)}"
-}
-
-fn problem_text(problem: Problem) -> Text {
-  match problem {
-    :own_ancestor(links) => {
-      steps = links.map(link => "\n  {link_line(link)}").join("")
-      "{label(links[0].child)} is listed as its own ancestor:{steps}"
-    }
-    :stand_in(record) => {
-      advice = "remove the row or give the animal another id"
-      safe("{record.source}: the id '{record.id}' is a stand-in for an unknown parent, so {advice}")
-    }
-    :duplicate(first, again) =>
-      safe("{again.source}: the id {again.id} is already used at {first.source}")
-    :missing_parent(link) => "{link_line(link)}, who has no record"
-    :wrong_sex(link) => "{link_line(link)}, who isn't {link.role.sex.name}"
-  }
-}
-
-pub fn problems(found: [Problem]) -> Text {
-  "the records can't be used.\n{found.map(problem_text).join("\n")}"
-}
-
-pub fn not_found(failure: NotFound) -> Text {
-  if failure.namesakes.is_empty() {
-    return safe("there's no {failure.sex.name} with the id or name '{failure.asked}'")
-  }
-
-  "that name is shared, so give an id: {failure.namesakes.map(label).join(", ")}"
-}
+pub fn label_at(herd: Pedigree, at: Size) -> Text { label(herd.animals[at].record) }
 
 pub fn summary(herd: Pedigree) -> Text {
   animals = herd.size().with_noun("animal", "animals")
@@ -61,7 +27,7 @@ pub fn summary(herd: Pedigree) -> Text {
   "The pedigree is sound: {animals} in {generations}, {gaps} with an unknown parent.\n"
 }
 
-table verdict_text(verdict: Verdict) -> Str {
+pub table verdict_text(verdict: Verdict) -> Str {
   :unrelated   => "unrelated on record"
   :cannot_tell => "CAN'T TELL"
   :related     => "related"
@@ -93,7 +59,7 @@ claim every form: Form {
 }
 
 // Only a match that's judged unrelated shows as 0.00%. Rounding down keeps "at least" true.
-fn figure(judged: Match) -> Text {
+pub fn figure(judged: Match) -> Text {
   // A doubtful match never gets a bare figure.
   claim if judged.evidence is not :full {
     result == "unknown" or result == "above 0%" or result.starts_with("at least ")
@@ -273,29 +239,6 @@ pub fn planned(herd: Pedigree, plan: Plan) -> Text {
     + left_without(herd, plan)
     + shares(herd, plan, males.usable)
     + not_used(herd, males.unusable)
-}
-
-fn why_not_allowed(herd: Pedigree, judged: Match) -> Text {
-  if not herd.animals[judged.sire].record.is_available { return "he's listed as not available" }
-  if judged.evidence is :unknown_parent { return "he has an unknown parent" }
-  "the match is {verdict_text(judged.verdict)} ({figure(judged)})"
-}
-
-pub fn unkept(herd: Pedigree, clash: Clash) -> Text {
-  why = match clash {
-    :two_males(dam, sire, other) =>
-      "{label_at(herd, dam)} is booked to both {label_at(herd, sire)} and {label_at(herd, other)}"
-    :not_allowed(dam, judged) => {
-      booking = "{label_at(herd, dam)} is booked to {label_at(herd, judged.sire)}"
-      "{booking}, but {why_not_allowed(herd, judged)}"
-    }
-    :overbooked(sire, females, limit) => {
-      count = females.with_noun("female", "females")
-      "{label_at(herd, sire)} is booked for {count}, but his limit is {limit}"
-    }
-  }
-
-  "the bookings can't be kept: {why}"
 }
 
 table outcome_text(outcome: Outcome) -> Str {

@@ -2,6 +2,7 @@ import ./bookings { find_bookings }
 import ./herds { HerdSize, female, male }
 import ./kinship { Coefficient, Matrix }
 import ./model
+import ./refusals
 
 fn ranking_text(records: [Record], dam_id: Str) -> Text {
   herd = Pedigree.check(records)
@@ -56,7 +57,7 @@ fn plan_text(records: [Record], per_male: season.PerMale, asked: [(Text, Text)] 
   bookings = find_bookings(herd, asked)
   dams = season.females(herd, [], bookings)
   plan = season.plan(herd, Matrix.of(herd), dams, bookings, per_male) catch clash {
-    return unkept(herd, clash)
+    return refusals.unkept(herd, clash)
   }
 
   planned(herd, plan)
@@ -130,9 +131,6 @@ expect related_figure(kinship.one, :full) == "100.00%"
 expect ranking_text([female("a")], "a") == "No male is available for a.\n"
 expect ranking_text([female("a"), male("b")], "a").contains("too thin to call any male unrelated")
 expect not ranking_text([Record { ..female("a"), name: "\x1b[2J" }], "a").contains("\x1b")
-
-expect not_found(NotFound { asked: "Star", sex: :female, namesakes: [female("a"), female("b")] })
-  == "that name is shared, so give an id: a, b"
 
 expect relation(0, :male) == "himself" and relation(0, :female) == "herself"
 expect relation(1, :female) == "dam"
