@@ -63,34 +63,24 @@ fn plan_text(records: [Record], per_male: season.PerMale, asked: [(Text, Text)] 
   planned(herd, plan)
 }
 
-test "plan prints what a plain model does, for any order of the records" (
+test "plan prints or refuses what a plain model does, with bookings or without" (
   seed: u64,
   is_tight: Bool,
 ) {
   set_time_limit(120s)
   records = herds.breeding_herd(seed)
   per_male = if is_tight { 1 } else { 2 }
-  text = plan_text(records, per_male)
-  expect squeezed(text) == model.plan(records, per_male)
-  expect plan_text(records.reversed(), per_male) == text
-}
+  for bookings in [List<(Text, Text)>(), herds.random_bookings(seed, records)] {
+    text = plan_text(records, per_male, bookings)
+    if model.plan(records, per_male, bookings) is some(lines) {
+      expect squeezed(text) == lines
+    } else {
+      expect not bookings.is_empty() and text.starts_with("the bookings can't be kept: ")
+    }
 
-test "bookings are kept or refused as in a plain model, in any order and however often given" (
-  seed: u64,
-  is_tight: Bool,
-) {
-  set_time_limit(120s)
-  records = herds.breeding_herd(seed)
-  bookings = herds.random_bookings(seed, records)
-  per_male = if is_tight { 1 } else { 2 }
-  text = plan_text(records, per_male, bookings)
-  if model.plan(records, per_male, bookings) is some(lines) {
-    expect squeezed(text) == lines
-  } else {
-    expect text.starts_with("the bookings can't be kept: ")
+    // The order of the records and of the bookings makes no difference, and nor do repeats.
+    expect plan_text(records.reversed(), per_male, bookings.reversed() + bookings) == text
   }
-
-  expect plan_text(records.reversed(), per_male, bookings.reversed() + bookings) == text
 }
 
 test "a plan doesn't let a name steer the terminal" {
@@ -99,7 +89,7 @@ test "a plan doesn't let a name steer the terminal" {
     .contains("\x1b")
 }
 
-test "nor does the reason why bookings can't be kept" {
+test "a refusal of bookings doesn't let a name steer the terminal" {
   records = [male("s"), female("d"), male("m", "s", "d"), female("f"), female("g")]
   named = records.map(record => Record { ..record, name: "\x1b[2J" })
   second = each(("f", "s"), ("d", "m"), ("g", "m"))

@@ -1,16 +1,22 @@
 import ./puzzles { Females, Males }
 import ./ranking { Match }
 
-test "the search finds the plan that trying them all does" (
+// A test that calls this runs both ways: with some females booked, and with none.
+fn with_or_without_bookings(choices: Choices, seed: u64) -> Choices {
+  is_booked = each(true, false)
+  if is_booked { puzzles.with_bookings(choices, seed) } else { choices }
+}
+
+test "the search finds the plan that trying them all does, with bookings or without" (
   seed: u64,
   females: Females,
   males: Males,
 ) {
-  choices = puzzles.random_choices(seed, females, males)
+  choices = with_or_without_bookings(puzzles.random_choices(seed, females, males), seed)
   expect best_picks(choices) == puzzles.best_plan(choices)
 }
 
-test "it does so when five females compete for three males" {
+test "the search finds the best plan when five females compete for three males" {
   for seed in 0..500 {
     choices = puzzles.random_choices(u64(seed), 5, 3)
     expect best_picks(choices) == puzzles.best_plan(choices)
@@ -35,44 +41,35 @@ test "one more female gets a sire, though it costs more inbreeding than an Int c
   expect best_picks(choices) == List.filled(200, Size(1)) + [0]
 }
 
-test "the best plan's prices let no other plan pass the check" (seed: u64) {
-  choices = puzzles.random_choices(seed, 4, 3)
+test "no other plan passes at the best plan's prices, with bookings or without" (seed: u64) {
+  unbooked = puzzles.random_choices(seed, 4, 3)
+
+  // These include the plans that break a limit or a booking.
+  plans = puzzles.all_plans(Choices { ..unbooked, limits: List.filled(3, 4) })
+  choices = with_or_without_bookings(unbooked, seed)
   (best, prices) = propose(choices)
-  roomy = Choices { ..choices, limits: List.filled(3, 4) }
-  expect puzzles.all_plans(roomy).filter(picks => choices.is_shown_best(picks, prices)) == [best]
+  expect plans.filter(picks => choices.is_shown_best(picks, prices)) == [best]
 }
 
-// These are too large to try every plan, so it's the check that judges them.
-test "the search's plan passes the check for a larger herd, with room to spare or not" (seed: u64) {
-  choices = puzzles.random_choices(seed, 40, 8, max_limit: 12)
+// These are too large to try every plan, so it's the check that judges them. Some have room to
+// spare, and some don't. A test this heavy has its runs cut short, so each way has its own test.
+fn larger_herd(seed: u64) -> Choices { puzzles.random_choices(seed, 40, 8, max_limit: 12) }
+
+fn passes_check(choices: Choices) -> Bool {
   (picks, prices) = propose(choices)
-  expect choices.is_shown_best(picks, prices)
+  choices.is_shown_best(picks, prices)
+}
+
+test "the search's plan passes the check for a larger herd" (seed: u64) {
+  expect passes_check(larger_herd(seed))
+}
+
+test "the search's plan passes the check for a larger herd with bookings" (seed: u64) {
+  expect passes_check(puzzles.with_bookings(larger_herd(seed), seed))
 }
 
 test "a booking is kept, though it's her worse match and another female then goes without" {
   allowed: List<List<Match>> = [[related(0, 0)], [related(1, 0), related(0, 9)]]
   expect best_picks(Choices { allowed, limits: [1, 1], booked: [none, none] }) == [0, 0]
   expect best_picks(Choices { allowed, limits: [1, 1], booked: [none, 1] }) == [1, 1]
-}
-
-test "the search plans around bookings as trying every plan does" (
-  seed: u64,
-  females: Females,
-  males: Males,
-) {
-  choices = puzzles.with_bookings(puzzles.random_choices(seed, females, males), seed)
-  expect best_picks(choices) == puzzles.best_plan(choices)
-}
-
-test "no plan that breaks a booking passes the check" (seed: u64) {
-  unbooked = puzzles.random_choices(seed, 4, 3)
-  choices = puzzles.with_bookings(unbooked, seed)
-  (best, prices) = propose(choices)
-  expect puzzles.all_plans(unbooked).filter(picks => choices.is_shown_best(picks, prices)) == [best]
-}
-
-test "the search's plan passes the check for a larger herd with bookings" (seed: u64) {
-  choices = puzzles.with_bookings(puzzles.random_choices(seed, 40, 8, max_limit: 12), seed)
-  (picks, prices) = propose(choices)
-  expect choices.is_shown_best(picks, prices)
 }
