@@ -4,13 +4,8 @@
 pub struct Row {
     /// Counted from 1.
     pub line: usize,
-    untrimmed: Vec<String>,
-}
-
-impl Row {
-    pub fn cells(&self) -> Vec<&str> {
-        self.untrimmed.iter().map(|cell| cell.trim()).collect()
-    }
+    /// Without the spaces around them.
+    pub cells: Vec<String>,
 }
 
 /// Returns the rows that aren't blank. The error is the first line that leaves a quote open.
@@ -19,8 +14,8 @@ pub fn rows(text: &str) -> Result<Vec<Row>, usize> {
     let mut rows = Vec::new();
     for (line, written) in (1..).zip(text.lines()) {
         let cells = split_cells(written).ok_or(line)?;
-        if cells.iter().any(|cell| !cell.trim().is_empty()) {
-            rows.push(Row { line, untrimmed: cells });
+        if cells.iter().any(|cell| !cell.is_empty()) {
+            rows.push(Row { line, cells });
         }
     }
     Ok(rows)
@@ -37,10 +32,13 @@ fn split_cells(line: &str) -> Option<Vec<String>> {
             '"' if in_quotes && chars.next_if_eq(&'"').is_some() => cell.push('"'),
             '"' if in_quotes => in_quotes = false,
             '"' if cell.trim().is_empty() => in_quotes = true,
-            ',' if !in_quotes => cells.push(std::mem::take(&mut cell)),
+            ',' if !in_quotes => {
+                cells.push(cell.trim().to_string());
+                cell.clear();
+            }
             _ => cell.push(c),
         }
     }
-    cells.push(cell);
+    cells.push(cell.trim().to_string());
     (!in_quotes).then_some(cells)
 }

@@ -75,13 +75,13 @@ fn parse(file: &str, text: &str) -> Result<Vec<Animal>, String> {
         )
     })?;
     let (header, animals) = rows.split_first().ok_or(format!("{file}: it has no header row"))?;
-    let columns = Columns::find(&header.cells())
+    let columns = Columns::find(&header.cells)
         .map_err(|problem| format!("{file}:{}: {problem}", header.line))?;
     animals
         .iter()
         .map(|row| {
             let source = format!("{file}:{}", row.line);
-            columns.animal(&row.cells(), &source).map_err(|problem| format!("{source}: {problem}"))
+            columns.animal(&row.cells, &source).map_err(|problem| format!("{source}: {problem}"))
         })
         .collect()
 }
@@ -107,16 +107,13 @@ fn parse_max_females(cell: &str) -> Result<Option<u16>, String> {
     }
 }
 
-/// Nothing would tell the breeder that a column of her marks had been ignored, so those two titles
-/// go by their letters and digits alone.
-fn counts_as(heading: &str, title: &str) -> bool {
+fn same_spelling(heading: &str, title: &str) -> bool {
+    heading.eq_ignore_ascii_case(title)
+}
+
+fn same_letters_and_digits(heading: &str, title: &str) -> bool {
     let letters_and_digits = |text: &str| text.replace(|c: char| !c.is_alphanumeric(), "");
-    match title {
-        "available" | "max_females" => {
-            letters_and_digits(heading).eq_ignore_ascii_case(&letters_and_digits(title))
-        }
-        _ => heading.eq_ignore_ascii_case(title),
-    }
+    same_spelling(&letters_and_digits(heading), &letters_and_digits(title))
 }
 
 /// Where each column is in one file.
@@ -132,37 +129,40 @@ struct Columns {
 }
 
 impl Columns {
-    fn find(header: &[&str]) -> Result<Columns, String> {
-        let optional = |title: &str| {
-            let mut found = (0..header.len()).filter(|&at| counts_as(header[at], title));
+    fn find(header: &[String]) -> Result<Columns, String> {
+        let optional = |title: &str, counts_as: fn(&str, &str) -> bool| {
+            let mut found = (0..header.len()).filter(|&at| counts_as(&header[at], title));
             match (found.next(), found.next()) {
                 (first, None) => Ok(first),
                 _ => Err(format!("there are two {title} columns")),
             }
         };
-        let required = |title| optional(title)?.ok_or(format!("there's no {title} column"));
+        let required =
+            |title| optional(title, same_spelling)?.ok_or(format!("there's no {title} column"));
         Ok(Columns {
             count: header.len(),
             id: required("id")?,
             sex: required("sex")?,
             sire: required("sire")?,
             dam: required("dam")?,
-            name: optional("name")?,
-            available: optional("available")?,
-            max_females: optional("max_females")?,
+            name: optional("name", same_spelling)?,
+            // Nothing would tell the breeder that a column of her marks had been ignored, so these
+            // two are matched loosely.
+            available: optional("available", same_letters_and_digits)?,
+            max_females: optional("max_females", same_letters_and_digits)?,
         })
     }
 
-    fn animal(&self, cells: &[&str], source: &str) -> Result<Animal, String> {
+    fn animal(&self, cells: &[String], source: &str) -> Result<Animal, String> {
         if cells.len() != self.count {
             return Err(format!("expected {} cells, but found {}", self.count, cells.len()));
         }
-        let filled = |at: usize| Some(cells[at].to_string()).filter(|cell| !cell.is_empty());
-        let available = self.available.map_or("", |at| cells[at]);
+        let filled = |at: usize| Some(cells[at].clone()).filter(|cell| !cell.is_empty());
+        let available = self.available.map_or("", |at| &cells[at]);
         Ok(Animal {
             id: filled(self.id).ok_or("the id is blank")?,
             name: self.name.and_then(filled).unwrap_or_default(),
-            sex: parse_sex(cells[self.sex])
+            sex: parse_sex(&cells[self.sex])
                 .ok_or_else(|| format!("sex must be F or M, not '{}'", cells[self.sex]))?,
             sire: filled(self.sire),
             dam: filled(self.dam),
@@ -171,7 +171,7 @@ impl Columns {
                 "no" => false,
                 _ => return Err(format!("available must be yes, no or blank, not '{available}'")),
             },
-            max_females: parse_max_females(self.max_females.map_or("", |at| cells[at]))?,
+            max_females: parse_max_females(self.max_females.map_or("", |at| &cells[at]))?,
             source: source.to_string(),
         })
     }
