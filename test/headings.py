@@ -1,11 +1,10 @@
 #!/usr/bin/env python3
 # Capitals, spaces and punctuation in the heading of available or max_females never change an
 # answer. Other letters or digits make it another column. The other five titles are stricter.
-import csv
-import os
 import random
 import string
-import subprocess
+
+from planner import answer, export, refusal
 
 TITLES = ["id", "name", "sex", "sire", "dam", "available", "max_females"]
 LOOSE = ["available", "max_females"]
@@ -26,11 +25,8 @@ rng = random.Random(1)
 
 
 def plan(rows):
-    with open("records/herd.csv", "w", encoding="utf-8", newline="") as file:
-        csv.writer(file).writerows(rows)
-    command = [os.environ["PROGRAM"], "--records", "records", "plan"]
-    ran = subprocess.run(command, capture_output=True, text=True)
-    return ran.returncode, ran.stdout, ran.stderr
+    export("herd.csv", rows)
+    return answer("plan")
 
 
 def renamed(title, heading, herd=HERD):
@@ -66,13 +62,12 @@ def expect(what, heading, got, right):
         wrong.append(f"{heading!r} {what}")
 
 
-os.mkdir("records")
 plain = plan([TITLES] + HERD)
-assert plain[0] == 0 and "Luna (F1)  Pico (M3)" in plain[1], plain
+assert plain.exit_code == 0 and "Luna (F1)  Pico (M3)" in plain.stdout, plain
 
 for title in LOOSE:
     ignored = without(title)
-    assert ignored[0] == 0 and ignored != plain, ignored
+    assert ignored.exit_code == 0 and ignored != plain, ignored
 
     letters = title.replace("_", "")
     with_each_mark = [inserted(letters, mark) for mark in MARKS]
@@ -84,11 +79,11 @@ for title in LOOSE:
     for heading in map(dressed, longer + shorter + ["", "Availability", f"{title} 2026"]):
         expect("should be ignored", heading, renamed(title, heading), ignored)
 
-    twice = (1, "", f"alpaca: can't load the records: herd.csv:1: there are two {title} columns\n")
+    twice = refusal("herd.csv", 1, f"there are two {title} columns")
     bad_herd = [list(row) for row in HERD]
     bad_herd[-1][TITLES.index(title)] = "maybe"
     bad_cell = plan([TITLES] + bad_herd)
-    assert bad_cell[0] == 1, bad_cell
+    assert bad_cell.exit_code == 1, bad_cell
     for _ in range(20):
         first, second = dressed(title), dressed(title)
         header = [first if other == title else other for other in TITLES] + [second]

@@ -2,9 +2,9 @@
 # A row is one line. Whatever quotes a file has, and in whichever cells, it's refused at the first
 # line that leaves one open, or else it means what its lines mean when each is read by itself.
 import csv
-import os
 import random
-import subprocess
+
+from planner import answer, export, open_quote, write
 
 ANCESTORS = """id,name,sex,sire,dam,available
 S1,,M,,,no
@@ -75,20 +75,7 @@ def read_alone(line):
     return cells if rest else None
 
 
-def answer(command):
-    arguments = [os.environ["PROGRAM"], "--records", "records", *command.split()]
-    ran = subprocess.run(arguments, capture_output=True, text=True)
-    return ran.returncode, ran.stdout, ran.stderr
-
-
-def refusal(line):
-    why = "a quote isn't closed on its line. Close it, or take the line break out of the cell."
-    return 1, "", f"alpaca: can't load the records: new.csv:{line}: {why}\n"
-
-
-os.mkdir("records")
-with open("records/ancestors.csv", "w") as file:
-    file.write(ANCESTORS)
+write("ancestors.csv", ANCESTORS)
 
 rng = random.Random(1)
 let_through, wrong, open_files, sound_files = [], [], 0, 0
@@ -96,25 +83,23 @@ for _ in range(1000):
     lines = draw_lines(rng)
     end = rng.choice(["\n", "\r\n", "\r"])
     text = rng.choice(["", "\ufeff"]) + end.join(lines) + rng.choice(["", end])
-    with open("records/new.csv", "w", encoding="utf-8", newline="") as file:
-        file.write(text)
+    write("new.csv", text)
     ranking = answer("rank L1")
 
     rows = [read_alone(line) for line in lines]
     if None in rows:
         open_files += 1
-        if ranking != refusal(rows.index(None) + 1):
-            (let_through if ranking[0] == 0 else wrong).append((text, ranking))
+        if ranking != open_quote("new.csv", rows.index(None) + 1):
+            (let_through if ranking.exit_code == 0 else wrong).append((text, ranking))
         continue
 
-    if ranking[0] == 0:
+    if ranking.exit_code == 0:
         sound_files += 1
         added = sum(1 for cells in rows if "".join(cells).strip()) - 1
-        if f" {5 + added} animals " not in answer("check")[1]:
+        if f" {5 + added} animals " not in answer("check").stdout:
             wrong.append((text, "an animal is missing"))
 
-    with open("records/new.csv", "w", newline="") as file:
-        csv.writer(file).writerows(rows)
+    export("new.csv", rows)
     if ranking != answer("rank L1"):
         wrong.append((text, ranking))
 

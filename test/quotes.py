@@ -1,12 +1,13 @@
 #!/usr/bin/env python3
-# No slip with quotes loses an animal or changes its parents: the file is refused, or the ranking
-# stays the same. Whatever a spreadsheet writes in a note, its export is read if the note is one
-# line, and is refused if it's several.
+# Two checks of quotes that one_line_rows.py doesn't make. That script draws its slips at random,
+# takes Python's word for what a line means, and never exports a cell with a line break.
+# - Every pair of slips in the names and notes is tried here, and judged by the herd that was meant.
+# - A spreadsheet's export is read if its notes are one line each, and refused if one is several.
 import csv
 import itertools
-import os
 import re
-import subprocess
+
+from planner import answer, export, open_quote, write
 
 # Each animal shows in H3's ranking, and each male has other parents than the rest.
 HERD = [
@@ -27,25 +28,8 @@ LAYOUTS = [
 OPENERS = ['"{}', '"']
 CLOSERS = ['"{}"', '"{}, II"', '"{} ""Nu"""', '"{}\nII"', '{} 4"', '{} 4" long', '"{}', '"']
 
-NOTES = [
-    '"',
-    'staple 4"\nfleece 3"',
-    "\nshy\n\n",
-    "fine, dense, white, crimpy, long, soft\nshy",
-    "shy\nfine, dense, white, crimpy, long, soft",
-    "fine, dense, white, crimpy, long, soft\n" * 3,
-    "Crias:\nLuna,F,2019\nSol,M,2020\nInti,M,2021",
-]
-
-
-def ranking():
-    """The ids and figures in H3's ranking, or None if the records are refused."""
-    command = [os.environ["PROGRAM"], "--records", "records", "rank", "H3"]
-    ran = subprocess.run(command, capture_output=True, text=True)
-    if ran.returncode == 1 and ran.stdout == "":
-        return None
-    assert ran.returncode == 0, ran
-    return re.findall(r"H\d|\d+ of 14|[\d.]+%", ran.stdout)
+# An exported note is made of these lines. They have each thing that makes a spreadsheet add quotes.
+NOTE_LINES = ["", "shy", '"', 'staple 4"', "fine, dense, white, crimpy, long, soft"]
 
 
 def table(layout):
@@ -53,23 +37,29 @@ def table(layout):
 
 
 def typed(rows):
-    with open("records/herd.csv", "w") as file:
-        file.writelines(",".join(row) + "\n" for row in rows)
-    return ranking()
+    write("herd.csv", "".join(",".join(row) + "\n" for row in rows))
+    return answer("rank H3")
 
 
 def exported(rows, quoting):
-    with open("records/herd.csv", "w", newline="") as file:
-        csv.writer(file, quoting=quoting).writerows(rows)
-    return ranking()
+    export("herd.csv", rows, quoting)
+    return answer("rank H3")
 
 
-os.mkdir("records")
-right = typed(table(LAYOUTS[0]))
-assert right is not None and {animal["id"] for animal in HERD} <= set(right)
+def facts(ranking):
+    """The ids and figures in a ranking. Its names are left out, since a slip may change one."""
+    return re.findall(r"H\d|\d+ of 14|[\d.]+%", ranking.stdout)
 
-wrong = []
-for layout in LAYOUTS:
+
+meant = typed(table(LAYOUTS[0]))
+assert meant.exit_code == 0 and {animal["id"] for animal in HERD} <= set(facts(meant)), meant
+
+
+def is_as_meant(ranking):
+    return ranking.exit_code == 0 and facts(ranking) == facts(meant)
+
+
+def check_slips(layout):
     # The header's notes, and the free text of the first three animals.
     name, notes = layout.index("name"), layout.index("notes")
     places = [(0, notes)] + sorted(itertools.product([1, 2, 3], [name, notes]))
@@ -78,17 +68,24 @@ for layout in LAYOUTS:
         rows = table(layout)
         for (row, column), pattern in zip(two_places, patterns):
             rows[row][column] = pattern.format(rows[row][column])
-        if typed(rows) not in (None, right):
-            wrong.append(("misread", rows))
+        ranking = typed(rows)
+        is_refused = ranking.exit_code == 1 and ranking.stdout == ""
+        assert is_refused or is_as_meant(ranking), ("misread", rows, ranking)
 
-    for note, row, quoting in itertools.product(NOTES, [0, 2], [csv.QUOTE_MINIMAL, csv.QUOTE_ALL]):
+
+def check_exports(layout):
+    notes = [lines for count in [1, 2] for lines in itertools.product(NOTE_LINES, repeat=count)]
+    notes.append(NOTE_LINES)
+    for lines, row, quoting in itertools.product(notes, [0, 2], [csv.QUOTE_MINIMAL, csv.QUOTE_ALL]):
         rows = table(layout)
-        rows[row][notes] = note
-        if "\n" in note and exported(rows, quoting) is not None:
-            wrong.append(("note of several lines not refused", rows))
+        rows[row][layout.index("notes")] = " ".join(lines)
+        assert is_as_meant(exported(rows, quoting)), ("not read", rows)
 
-        rows[row][notes] = note.replace("\n", " ")
-        if exported(rows, quoting) != right:
-            wrong.append(("export not read", rows))
+        if len(lines) > 1:
+            rows[row][layout.index("notes")] = "\n".join(lines)
+            assert exported(rows, quoting) == open_quote("herd.csv", row + 1), ("not refused", rows)
 
-assert not wrong, f"{len(wrong)} files went wrong, such as {wrong[:3]}"
+
+for layout in LAYOUTS:
+    check_slips(layout)
+    check_exports(layout)
